@@ -1,0 +1,74 @@
+// Decimal numbers with 100 places.
+//
+// Floats aren't enough here. Whether a tank runs dry at all can hang on an exact tie between two
+// decimals, and when the level only just creeps to the floor, the last bit of a float can be worth
+// more than a second.
+import big { Integer }
+
+const places = 100
+const scale = Integer.from_int(10).pow(places)
+
+// Sums and differences are exact. Products and quotients are rounded toward zero.
+pub type Real { units: Integer }
+
+pub const zero = Real { units: Integer.from_int(0) }
+pub const one = Real { units: scale }
+
+pub fn whole(number: Int) -> Real { Real { units: scale.mul_int(number) } }
+
+// Reads digits with an optional decimal point, as in "12", "0.5" or ".5".
+pub fn parse(text: Str) -> Real? {
+  (before, after) = text.cut('.')
+  fraction = after else ""
+  if fraction.size > places { return none }
+  digits = try big.Nat.parse_decimal("{before}{fraction}")
+  Real { units: digits.to_integer().mul(Integer.from_int(10).pow(places - fraction.size)) }
+}
+
+// For numbers that are written in the code.
+pub fn literal(text: Str) -> Real { parse(text) else panic("a literal is a decimal number") }
+
+pub fn Real.sign(self) -> Int { @units.sign() }
+pub fn Real.is_zero(self) -> Bool { @units.is_zero() }
+pub fn Real.is_below(self, other: Real) -> Bool { @units.compare(other.units) < 0 }
+pub fn Real.abs(self) -> Real { Real { units: @units.abs() } }
+pub fn Real.add(self, other: Real) -> Real { Real { units: @units.add(other.units) } }
+pub fn Real.sub(self, other: Real) -> Real { Real { units: @units.sub(other.units) } }
+pub fn Real.mul(self, other: Real) -> Real { @mul_div(other, one) }
+pub fn Real.div(self, divisor: Real) -> Real { @mul_div(one, divisor) }
+
+pub fn Real.div_int(self, divisor: Int) -> Real {
+  Real { units: quotient(@units, Integer.from_int(divisor), :down) }
+}
+
+// Rounds only once, so the answer is exact whenever 100 places can hold it.
+pub fn Real.mul_div(self, factor: Real, divisor: Real) -> Real {
+  Real { units: quotient(@units.mul(factor.units), divisor.units, :down) }
+}
+
+fn quotient(dividend: Integer, divisor: Integer, rounding: Round) -> Integer {
+  dividend.div_rounded(divisor, rounding) else panic("a divisor isn't zero")
+}
+
+pub fn Real.at_least(self, low: Real) -> Real {
+  if @is_below(low) { low } else { self }
+}
+
+pub fn Real.at_most(self, high: Real) -> Real {
+  if high.is_below(self) { high } else { self }
+}
+
+// Returns the nearest whole number.
+pub fn Real.round(self) -> Int {
+  quotient(@units, scale, :half_up).to_int() else panic("only times and counts are rounded")
+}
+
+// Rounds to the given number of decimal places, as in "-1234.50".
+pub fn Real.to_fixed(self, shown: Size) -> Text {
+  require 1 <= shown <= places
+
+  rounded = quotient(@units, Integer.from_int(10).pow(places - shown), :half_up)
+  digits = rounded.abs().decimal().pad_start(shown + 1, '0')
+  point = digits.size - shown
+  "{if rounded.negative { "-" } else { "" }}{digits[..point]}.{digits[point..]}"
+}

@@ -1,0 +1,27 @@
+expect parse("12") == whole(12)
+expect parse(".5") == parse("0.50")
+expect literal("0.1").add(literal("0.2")) == literal("0.3")
+expect literal("1.5").mul(literal("0.2")) == literal("0.3")
+expect whole(3).mul_div(one, whole(3)) == one
+expect whole(2).div(whole(3)).to_fixed(4) == "0.6667"
+expect literal("9.96").to_fixed(1) == "10.0"
+expect zero.sub(literal("1234.5")).to_fixed(2) == "-1234.50"
+expect zero.sub(literal("0.004")).to_fixed(2) == "0.00"
+expect literal("2.5").round() == 3
+expect literal("2.499").round() == 2
+
+test "only digits and one point make a number" {
+  expect parse(each("", ".", "-1", "+1", "1e3", "1,000", "1.2.3", " 1", "nan")) is none
+}
+
+test "whole numbers act as Ints do" (a: i32, b: i32) {
+  x = whole(a)
+  y = whole(b)
+  expect x.add(y).round() == Int(a) + b
+  expect x.sub(y).round() == Int(a) - b
+  expect x.mul(y).round() == Int(a) * b
+  expect x.is_below(y) == (a < b)
+  expect x.at_least(y).round() == max(a, b)
+  expect x.at_most(y).round() == min(a, b)
+  if b != 0 { expect x.mul(y).div(y) == x and x.mul(y).div_int(b) == x }
+}
