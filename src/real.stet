@@ -72,3 +72,59 @@ pub fn Real.to_fixed(self, shown: Size) -> Text {
   point = digits.size - shown
   "{if rounded.negative { "-" } else { "" }}{digits[..point]}.{digits[point..]}"
 }
+
+const two = whole(2)
+const ln_two = ln_near_one(two)
+const small_exponent = one.div_int(256)
+const vanishing_exponent = whole(3 * places)  // e^3 is more than 10.
+
+// Returns e to the power of minus this number, right to about 94 places.
+pub fn Real.exp_minus(self) -> Real {
+  require @sign() >= 0
+
+  if vanishing_exponent.is_below(self) { return zero }
+
+  // The series is short for a small exponent, and each squaring then doubles the exponent.
+  var exponent = self, halvings = 0
+  while small_exponent.is_below(exponent) {
+    exponent = exponent.div_int(2)
+    halvings += 1
+  }
+
+  var sum = zero, term = one, index = 0
+  while not term.is_zero() {
+    sum = sum.add(term)
+    index += 1
+    term = term.mul(exponent).div_int(-index)
+  }
+
+  for _ in 0..halvings { sum = sum.mul(sum) }
+  sum
+}
+
+// Returns the natural logarithm of a number that's at least 1, right to about 94 places.
+pub fn Real.ln(self) -> Real {
+  require not @is_below(one)
+
+  var rest = self, halvings = 0
+  while two.is_below(rest) {
+    rest = rest.div_int(2)
+    halvings += 1
+  }
+
+  ln_near_one(rest).add(ln_two.mul(whole(halvings)))
+}
+
+// ln x = 2 (z + z^3 / 3 + z^5 / 5 + ...), where z = (x - 1) / (x + 1).
+fn ln_near_one(x: Real) -> Real {
+  z = x.sub(one).div(x.add(one))
+  z_squared = z.mul(z)
+  var sum = zero, power = copy z, exponent = 1
+  while not power.is_zero() {
+    sum = sum.add(power.div_int(exponent))
+    power = power.mul(z_squared)
+    exponent += 2
+  }
+
+  sum.add(sum)
+}

@@ -25,3 +25,24 @@ test "whole numbers act as Ints do" (a: i32, b: i32) {
   expect x.at_most(y).round() == min(a, b)
   if b != 0 { expect x.mul(y).div(y) == x and x.mul(y).div_int(b) == x }
 }
+
+// The digits come from Python's decimal module.
+test "exponentials and logarithms are right to 70 places" {
+  expect one.exp_minus().to_fixed(70)
+    == "0.3678794411714423215955237701614608674458111310317678345078368016974615"
+  expect literal("37.25").exp_minus().to_fixed(70)
+    == "0.0000000000000000664554417291507053963328010618578935755816814255495278"
+  expect two.ln().to_fixed(70)
+    == "0.6931471805599453094172321214581765680755001343602552541206800094933936"
+  expect literal("12345.678").ln().to_fixed(70)
+    == "9.4210613212918319765267839910714460489418336300805245840399264439152165"
+}
+
+expect zero.exp_minus() == one
+expect whole(1_000_000).exp_minus() == zero
+expect one.ln() == zero
+
+test "an exponential undoes a logarithm" (number: u32) {
+  x = one.add(whole(number).div_int(7))
+  expect x.ln().exp_minus().sub(one.div(x)).to_fixed(94) == zero.to_fixed(94)
+}
