@@ -1,0 +1,22 @@
+import ./real { literal, whole }
+
+fn row(head: Int, rate: Int) -> Row { Row { head: whole(head), rate: whole(rate) } }
+
+test "the rate follows straight lines through the rows, whatever their order" {
+  rates = Table([row(4, 500), row(1, 200)])
+  expect rates.rate_at(whole(4)) == whole(500)
+  expect rates.rate_at(literal("1.3")) == whole(230)
+  expect rates.rate_at(whole(1)) == whole(200)
+  expect rates.rate_at(literal("0.25")) == whole(50)
+  expect rates.rate_at(whole(0)) == whole(0)
+  expect rates.rate_at(whole(-1)) == whole(0)
+}
+
+test "a row for no head is kept" {
+  expect Table([row(0, 70), row(2, 90)]).rate_at(whole(0)) == whole(70)
+}
+
+test "a table that contradicts itself is refused" {
+  expect Table([row(1, 5), row(2, 6), row(1, 5)]) fails :repeated_head(_)
+  expect Table([row(2, 5), row(1, 6)]) fails :falling_rate(_, _)
+}
