@@ -73,6 +73,16 @@ pub fn Real.to_fixed(self, shown: Size) -> Text {
   "{if rounded.negative { "-" } else { "" }}{digits[..point]}.{digits[point..]}"
 }
 
+// Shows every digit that matters, as in "2.5" or "300".
+pub Real is Shown {
+  fn text(self) -> Text { @to_fixed(places).without_trailing_zeros() }
+}
+
+pub const pi = literal(
+  "3.14159265358979323846264338327950288419716939937510"
+    + "58209749445923078164062862089986280348253421170679"
+)
+
 const two = whole(2)
 const ln_two = ln_near_one(two)
 const small_exponent = one.div_int(256)

@@ -7,6 +7,7 @@ expect whole(2).div(whole(3)).to_fixed(4) == "0.6667"
 expect literal("9.96").to_fixed(1) == "10.0"
 expect zero.sub(literal("1234.5")).to_fixed(2) == "-1234.50"
 expect zero.sub(literal("0.004")).to_fixed(2) == "0.00"
+expect "{literal("2.50")} {whole(300)} {zero}" == "2.5 300 0"
 expect literal("2.5").round() == 3
 expect literal("2.499").round() == 2
 

@@ -1,0 +1,159 @@
+// A campground's tank, supply and demand, and the text file that describes them.
+import ./real { Real }
+import ./refill
+
+pub type Footprint = round(diameter: Real) | rectangular(length: Real, width: Real)
+
+// Lengths are in meters, and levels are measured up from the tank's floor.
+pub data Site {
+  footprint: Footprint,
+  height: Real,
+  start_level: Real,
+  supply_level: Real,
+  refill: refill.Table,
+  demand: List<Real>,  // The liters that are wanted in each hour, at a steady rate.
+}
+
+pub data Mistake { line_number: Int? = none, message: Text }
+
+const liters_per_cubic_meter = real.whole(1000)
+
+// In liters.
+pub fn Site.capacity(self) -> Real {
+  area = match @footprint {
+    :round(diameter) => real.pi.mul(diameter.mul(diameter)).div_int(4)
+    :rectangular(length, width) => length.mul(width)
+  }
+
+  area.mul(@height).mul(liters_per_cubic_meter)
+}
+
+// The settings that have one number, and are given once.
+table Setting  | may_be_zero: Bool {
+  diameter     | false
+  length       | false
+  width        | false
+  height       | false
+  start_level  | true
+  supply_level | true
+}
+
+// What the file's lines have said so far.
+type Draft {
+  settings: Map<Setting, Real> = Map(),
+  rows: List<refill.Row> = [],
+  demand: List<Real> = [],
+}
+
+pub fn parse(text: Str) -> Site {
+  var draft = Draft {}
+  for index, line in text.trim_prefix("\u{feff}").lines() {
+    words = line.cut('#').0.words().list()
+    name = words.first() else continue
+    draft.add_line(name, words[1..]) catch e {
+      fail Mistake { line_number: index + 1, message: e.message }
+    }
+  }
+
+  draft.finish()
+}
+
+fn Draft.add_line(edit self, name: Str, values: [Str]) {
+  if name == "demand" {
+    if values.is_empty() {
+      fail Mistake { message: "demand needs the liters for at least one hour" }
+    }
+
+    for value in values { @demand.push(parse_number(value)) }
+  } else if name == "refill" {
+    [head, rate] = values else fail Mistake { message: "refill needs a head and a rate" }
+    @rows.push(refill.Row { head: parse_number(head), rate: parse_number(rate) })
+  } else {
+    setting = Setting.from_name(name) else fail Mistake { message: "\"{name}\" isn't a setting" }
+    [value] = values else fail Mistake { message: "{name} needs one number, with no unit" }
+    number = parse_number(value)
+    if number.is_zero() and not setting.may_be_zero {
+      fail Mistake { message: "{name} can't be 0" }
+    }
+
+    if @settings.has(setting) { fail Mistake { message: "{name} is given twice" } }
+    @settings[setting] = number
+  }
+}
+
+// With numbers of this size, no nonzero net flow at the floor or the rim is under 1e-33 liters an
+// hour. Rounding moves a volume by far less than such a flow does in a second.
+const max_whole_digits = 9
+const max_decimal_places = 12
+
+fn parse_number(word: Str) -> Real {
+  (before, after) = word.cut('.')
+  if real.parse(word) is some(number)
+      and before.size <= max_whole_digits
+      and (after else "").size <= max_decimal_places {
+    return number
+  }
+
+  fail Mistake {
+    message: "expected a number such as 0 or 12.5, with at most {max_whole_digits} digits before "
+      + "the point and {max_decimal_places} after it, but found \"{word}\"",
+  }
+}
+
+fn Draft.required(self, setting: Setting) -> Real {
+  @settings.get(setting) else fail Mistake { message: "{setting.name} is missing" }
+}
+
+fn Draft.footprint(self) -> Footprint {
+  is_rectangular = @settings.has(:length) or @settings.has(:width)
+  if is_rectangular == @settings.has(:diameter) {
+    fail Mistake { message: "give either a diameter, or a length and a width" }
+  }
+
+  if not is_rectangular { return :round(@required(:diameter)) }
+  :rectangular(@required(:length), @required(:width))
+}
+
+fn Draft.refill_table(self) -> refill.Table {
+  if @rows.is_empty() { fail Mistake { message: "refill is missing" } }
+  refill.Table(@rows) catch e {
+    fail Mistake {
+      message: match e {
+        :repeated_head(head) => "refill has two rows for a head of {head} m"
+        :falling_rate(lower, higher) =>
+          "refill can't be slower at a head of {higher.head} m than at {lower.head} m"
+      },
+    }
+  }
+}
+
+fn Draft.finish(self) -> Site {
+  site = Site {
+    footprint: @footprint(),
+    height: @required(:height),
+    start_level: @required(:start_level),
+    supply_level: @required(:supply_level),
+    refill: @refill_table(),
+    demand: @demand,
+  }
+
+  if site.contradiction() is some(message) { fail Mistake { message } }
+  site
+}
+
+// Says why the settings don't make a site that can be simulated.
+fn Site.contradiction(self) -> Text? {
+  if @demand.is_empty() { return "demand is missing" }
+  if @height.is_below(@start_level) { return "start_level is above the tank's height" }
+  if @refill.highest_head().is_below(@supply_level) {
+    return "refill needs a row for a head of {@supply_level} m or more, "
+      + "which is the head when the tank is empty"
+  }
+
+  // Otherwise the refill would jump to nothing as the level passed the supply's.
+  if @supply_level.is_below(@height) and not @refill.rate_at(real.zero).is_zero() {
+    return "refill must be 0 at a head of 0 m, since supply_level is below the tank's rim"
+  }
+
+  none
+}

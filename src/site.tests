@@ -1,0 +1,76 @@
+import ./real { literal, whole }
+
+const sample = """
+  # A comment
+  length 2   # Another
+  width 1.5
+  height 2
+
+  start_level 0.5
+  supply_level 3
+  refill 1 200
+  refill 3 400
+  demand 10 20.5
+  demand 0
+  """
+
+fn mistake_in(text: Str) -> Text {
+  _ = parse(text) catch e { return "{e.line_number else 0}: {e.message}" }
+  "none"
+}
+
+fn mistake_with(before: Str, after: Str) -> Text { mistake_in(sample.replace(before, after)) }
+
+test "a file is read" {
+  site = parse(sample)
+  expect site.capacity() == whole(6000)
+  expect site.start_level == literal("0.5") and site.supply_level == whole(3)
+  expect site.refill.rate_at(whole(2)) == whole(300)
+  expect site.demand == [whole(10), literal("20.5"), whole(0)]
+}
+
+test "a file from a Windows editor reads the same" {
+  expect parse("\u{feff}" + sample.replace("\n", "\r\n").replace(" ", "\t")) == parse(sample)
+}
+
+test "a round tank" {
+  text = sample.replace("length", "diameter").replace("width 1.5", "")
+  expect parse(text).capacity().to_fixed(6) == "6283.185307"
+}
+
+test "a mistake in a line gives its number" {
+  expect mistake_with("height", "hieght") == "4: \"hieght\" isn't a setting"
+  expect mistake_with("height 2", "height 2 m") == "4: height needs one number, with no unit"
+  expect mistake_with("height 2", "height 0.0") == "4: height can't be 0"
+  expect mistake_with("height 2", "width 2") == "4: width is given twice"
+  expect mistake_with("refill 1 200", "refill 1") == "8: refill needs a head and a rate"
+  expect mistake_with("demand 0", "demand") == "11: demand needs the liters for at least one hour"
+}
+
+test "a number is plain, and not too long" {
+  word = each("-1", "1,000", "1e3", "nan", "1000000000", "0.1234567890123")
+  expect mistake_with("20.5", word)
+    == "10: expected a number such as 0 or 12.5, with at most 9 digits before the point and 12 "
+      + "after it, but found \"{word}\""
+  expect mistake_with("20.5", "999999999.999999999999") == "none"
+}
+
+test "nothing may be left out" {
+  expect mistake_in("") == "0: give either a diameter, or a length and a width"
+  expect mistake_with("width", "diameter") == "0: give either a diameter, or a length and a width"
+  name = each("length", "width", "height", "start_level", "supply_level", "refill", "demand")
+  expect mistake_with(name, "#") == "0: {name} is missing"
+}
+
+test "the settings have to agree" {
+  expect mistake_with("start_level 0.5", "start_level 2") == "none"
+  expect mistake_with("start_level 0.5", "start_level 2.01")
+    == "0: start_level is above the tank's height"
+  expect mistake_with("refill 1 ", "refill 3 ") == "0: refill has two rows for a head of 3 m"
+  expect mistake_with("400", "199") == "0: refill can't be slower at a head of 3 m than at 1 m"
+  expect mistake_with("refill 3", "refill 2.9")
+    == "0: refill needs a row for a head of 3 m or more, which is the head when the tank is empty"
+  expect mistake_with("supply_level 3", "supply_level 2\nrefill 0 50") == "none"
+  expect mistake_with("supply_level 3", "supply_level 1.9\nrefill 0 50")
+    == "0: refill must be 0 at a head of 0 m, since supply_level is below the tank's rim"
+}
