@@ -28,6 +28,9 @@ pub fn Site.capacity(self) -> Real {
   area.mul(@height).mul(liters_per_cubic_meter)
 }
 
+pub fn Site.volume_at(self, level: Real) -> Real { @capacity().mul_div(level, @height) }
+pub fn Site.refill_at(self, level: Real) -> Real { @refill.rate_at(@supply_level.sub(level)) }
+
 // The settings that have one number, and are given once.
 table Setting  | may_be_zero: Bool {
   diameter     | false

@@ -1,0 +1,131 @@
+// How the stored volume moves under a steady demand. Volumes are in liters, and times in hours.
+//
+// Between two rows of the refill table, the net flow is a straight line in the volume, so it dies
+// away exponentially with time. Each such stretch is solved by formula, as one leg. There's no time
+// step that an event could hide in.
+import ./real { Real }
+import ./site { Site }
+
+// The refill rate when the tank holds this volume.
+data Point { volume: Real, refill: Real }
+
+// The points run from empty to full, and the refill is a straight line between each and the next.
+pub type Tank { points: List<Point> }
+
+pub type State = normal | dry | overflowing
+
+// A stretch of time with one state, one demand and one formula.
+pub data Leg {
+  state: State,
+  hours: Real,
+  demand: Real,
+  start_refill: Real,
+  start_volume: Real,
+  end_volume: Real,
+  decay: Real,  // After t hours, the net flow is e^(-decay t) of what it was.
+}
+
+pub fn Tank.new(site: Site) -> Tank {
+  var levels: List<Real> = [real.zero]
+  for row in reverse site.refill.rows {
+    level = site.supply_level.sub(row.head)
+    if level.sign() > 0 and level.is_below(site.height) { levels.push(level) }
+  }
+
+  levels.push(site.height)
+  var points = List<Point>()
+  for level in levels {
+    refill = site.refill_at(level)
+
+    // A point inside a flat stretch would split a leg at a time that has to be rounded, and a tank
+    // that lasts exactly to the end of an hour could then seem to run dry.
+    if points.size >= 2 and points[points.size - 2].refill == refill { _ = points.pop() }
+    points.push(Point { volume: site.volume_at(level), refill })
+  }
+
+  Tank { points }
+}
+
+pub fn Tank.capacity(self) -> Real { @points[@points.size - 1].volume }
+
+// Returns the neighboring points that a volume lies between. On a point, it takes the pair above
+// if `is_rising`, and otherwise the pair below, so far as there is one.
+fn Tank.points_around(self, volume: Real, is_rising: Bool) -> (Point, Point) {
+  passed = @points[1..@points.size - 1].partition_point(point => {
+    if is_rising { not volume.is_below(point.volume) } else { point.volume.is_below(volume) }
+  })
+
+  (@points[passed], @points[passed + 1])
+}
+
+pub fn Tank.refill_at(self, volume: Real) -> Real {
+  (lower, upper) = @points_around(volume, is_rising: true)
+  change = upper.refill.sub(lower.refill)
+  lower.refill.add(change.mul_div(volume.sub(lower.volume), upper.volume.sub(lower.volume)))
+}
+
+// Follows the tank from `volume` until it gets to the next point, or `hours_left` is used up.
+pub fn Tank.next_leg(self, volume: Real, demand: Real, hours_left: Real) -> Leg {
+  start_refill = @refill_at(volume)
+  net = start_refill.sub(demand)
+  state: State = if net.sign() < 0 and volume.is_zero() {
+    :dry
+  } else if net.sign() > 0 and not volume.is_below(@capacity()) {
+    :overflowing
+  } else {
+    :normal
+  }
+
+  still = Leg {
+    state,
+    hours: hours_left,
+    demand,
+    start_refill,
+    start_volume: volume,
+    end_volume: volume,
+    decay: real.zero,
+  }
+
+  if state != :normal or net.is_zero() { return still }
+
+  is_rising = net.sign() > 0
+  (lower, upper) = @points_around(volume, is_rising)
+  target = if is_rising { upper } else { lower }
+  decay = lower.refill.sub(upper.refill).div(upper.volume.sub(lower.volume))
+  gap = target.volume.sub(volume)
+  gained = gain(net, decay, hours_left)
+  if not gap.abs().is_below(gained.abs()) {
+    return Leg { ..still, end_volume: between(volume.add(gained), volume, target.volume), decay }
+  }
+
+  // If the net flow dies out at the target, only rounding got the volume there, in no set time.
+  target_net = target.refill.sub(demand)
+  hours = if target_net.sign() != net.sign() {
+    hours_left
+  } else if decay.is_zero() {
+    gap.div(net)
+  } else {
+    net.div(target_net).ln().div(decay)
+  }
+
+  Leg { ..still, hours: between(hours, real.zero, hours_left), end_volume: target.volume, decay }
+}
+
+// The surplus at the leg's start, which is negative if the demand is more than the refill.
+pub fn Leg.net(self) -> Real { @start_refill.sub(@demand) }
+
+pub fn Leg.volume_after(self, hours: Real) -> Real {
+  if @state != :normal { return @start_volume }
+  between(@start_volume.add(gain(@net(), @decay, hours)), @start_volume, @end_volume)
+}
+
+// The volume that a decaying net flow adds in this time.
+fn gain(net: Real, decay: Real, hours: Real) -> Real {
+  if decay.is_zero() { return net.mul(hours) }
+  net.mul_div(real.one.sub(decay.mul(hours).exp_minus()), decay)
+}
+
+// Keeps rounding in the last places from carrying a value past either end of its leg.
+fn between(value: Real, one_end: Real, other_end: Real) -> Real {
+  value.at_least(one_end.at_most(other_end)).at_most(one_end.at_least(other_end))
+}

@@ -1,0 +1,48 @@
+import ./real { literal, whole }
+import ./samples { cube, sloping_supply, steady_supply }
+
+fn tank_with(supply: Str) -> Tank { Tank(cube("{supply}start_level 0\ndemand 0")) }
+
+fn first_leg(supply: Str, volume: Int, demand: Str, hours: Int = 1) -> Leg {
+  tank_with(supply).next_leg(whole(volume), literal(demand), whole(hours))
+}
+
+test "a steady flow moves the volume in a straight line" {
+  leg = first_leg(steady_supply, 500, "2600")
+  expect leg.state == :normal and leg.hours == literal("0.25") and leg.end_volume == whole(0)
+  expect leg.volume_after(literal("0.1")) == whole(300)
+}
+
+test "the refill slows as the level rises" {
+  // The volume is 2000 (1 - e^(-t / 2)), which is 1000 when t is 2 ln 2.
+  expect first_leg(sloping_supply, 0, "0").end_volume.to_fixed(9) == "786.938680575"
+  leg = first_leg(sloping_supply, 0, "0", hours: 2)
+  expect leg.hours.to_fixed(12) == "1.386294361120" and leg.end_volume == whole(1000)
+}
+
+test "a leg ends at a row of the table, and the next goes on from there" {
+  supply = "supply_level 2\nrefill 1.5 400\nrefill 2 400\n"
+  expect first_leg(supply, 400, "0").end_volume == whole(500)
+  expect first_leg(supply, 600, "900").end_volume == whole(500)
+  expect first_leg(supply, 500, "900").decay == whole(0)
+  expect first_leg(supply, 500, "0").decay.to_fixed(4) == "0.2667"
+}
+
+test "a tank is dry or overflows only if the flows don't match" {
+  expect first_leg(sloping_supply, 0, "1000.000000000001").state == :dry
+  expect first_leg(sloping_supply, 0, "1000").state == :normal
+  expect first_leg(sloping_supply, 1000, "499.999999999999").state == :overflowing
+  expect first_leg(sloping_supply, 1000, "500").state == :normal
+}
+
+test "a level that only approaches the floor uses all the time" (volume: u8) {
+  leg = first_leg(sloping_supply, volume, "1000", hours: 5000)
+  expect leg.state == :normal and leg.hours == whole(5000)
+  expect leg.end_volume.to_fixed(90) == real.zero.to_fixed(90)
+}
+
+test "the level stops at a supply that's below the rim, and never drains into it" {
+  supply = "supply_level 0.5\nrefill 1 1000\n"
+  expect first_leg(supply, 0, "0", hours: 100).end_volume.to_fixed(6) == "500.000000"
+  expect first_leg(supply, 800, "0").end_volume == whole(800)
+}
