@@ -119,6 +119,18 @@ pub fn Leg.volume_after(self, hours: Real) -> Real {
   between(@start_volume.add(gain(@net(), @decay, hours)), @start_volume, @end_volume)
 }
 
+// An empty tank delivers only what's flowing in.
+pub fn Leg.delivered(self) -> Real {
+  (if @state == :dry { @start_refill } else { @demand }).mul(@hours)
+}
+
+pub fn Leg.undelivered(self) -> Real { @demand.mul(@hours).sub(@delivered()) }
+
+// A full tank spills any surplus.
+pub fn Leg.spilled(self) -> Real {
+  if @state == :overflowing { @net().mul(@hours) } else { real.zero }
+}
+
 // The volume that a decaying net flow adds in this time.
 fn gain(net: Real, decay: Real, hours: Real) -> Real {
   if decay.is_zero() { return net.mul(hours) }

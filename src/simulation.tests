@@ -1,0 +1,70 @@
+import ./samples { cube, sloping_supply, steady_supply }
+
+fn seconds(hours: Real) -> Text {
+  hours.mul(real.whole(3600)).to_fixed(3).without_trailing_zeros()
+}
+
+// Describes each spell by its times in seconds, and its liters.
+fn spells_of(lines: Str) -> Text {
+  described = simulate(cube(lines)).spells().map(spell => {
+    liters = spell.liters.to_fixed(3).without_trailing_zeros()
+    "{spell.state.name} {seconds(spell.start)}..{seconds(spell.end)} {liters}"
+  })
+
+  described.join(", ")
+}
+
+test "a spell carries on through changes in demand, until the flows cross" {
+  expect spells_of("{steady_supply}start_level 0.5\ndemand 1600 700 100 0 500 900")
+    == "dry 1800..7200 600, overflowing 13800..18000 200"
+}
+
+test "a run can begin and end in a spell" {
+  expect spells_of("{steady_supply}start_level 0\ndemand 601") == "dry 0..3600 1"
+  expect spells_of("{steady_supply}start_level 1\ndemand 599") == "overflowing 0..3600 1"
+}
+
+test "an hour in which the flows match parts two spells" {
+  expect spells_of("{steady_supply}start_level 0\ndemand 700 600 800")
+    == "dry 0..3600 100, dry 7200..10800 200"
+}
+
+test "a tank can go from overflowing to dry within an hour" {
+  expect spells_of("{steady_supply}start_level 1\ndemand 0 4600")
+    == "overflowing 0..3600 600, dry 4500..7200 3000"
+}
+
+test "a tank that lasts exactly until the demand changes has no spell" {
+  expect spells_of("{steady_supply}start_level 0.9\ndemand 1500 0") == ""
+  expect spells_of("{steady_supply}start_level 0.3\ndemand 700.1 799.9 0") == ""
+  expect spells_of("{steady_supply}start_level 0.4\ndemand 0 700") == ""
+  expect spells_of("{steady_supply}start_level 0.9\ndemand 1500 601") == "dry 3600..7200 1"
+}
+
+test "a spell is found a moment before or after a change in demand" {
+  expect spells_of("{steady_supply}start_level 0.8999\ndemand 1500 0") == "dry 3599.6..3600 0.1"
+  expect spells_of("{steady_supply}start_level 0.9001\ndemand 1500 4200")
+    == "dry 3600.1..7200 3599.9"
+}
+
+test "a level that approaches the floor or the rim forever has no spell" {
+  // The rates at the floor and the rim are 0.33 and 0.11, and neither is exact as a float.
+  expect spells_of("supply_level 1.5\nrefill 5 1.1\nstart_level 0\ndemand 0.33") == ""
+  expect spells_of("supply_level 1.5\nrefill 5 1.1\nstart_level 1\ndemand 0.11") == ""
+  demand = each(" 1000000", " 500000").repeat(20)
+  expect spells_of("supply_level 2\nrefill 2 1000000\nstart_level 0.5\ndemand{demand}") == ""
+}
+
+test "a level that only just creeps to the floor or the rim is timed" {
+  // The net flow falls from 250 + 1e-12 to 1e-12, which takes 2 ln(2.5e14 + 1) hours.
+  start = "{sloping_supply}start_level 0.5\ndemand"
+  expect spells_of(start + " 1000.000000000001".repeat(70)) == "dry 238697.871..252000 0"
+  expect spells_of(start + " 499.999999999999".repeat(70)) == "overflowing 238697.871..252000 0"
+}
+
+test "a huge tank that's drawn down to a drop runs dry when the drop is gone" {
+  text = "length 1000\nwidth 100\nheight 9\nstart_level 9\nsupply_level 0\nrefill 1 1\n"
+    + "demand 899999999.999999999999 0.000000000003"
+  [spell] = simulate(site.parse(text)).spells() else panic("there's one spell")
+  expect seconds(spell.start) == "4800"
+}
