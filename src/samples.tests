@@ -1,8 +1,10 @@
 // Sites that several modules' tests use.
 import ./site { Site }
 
-// A tank of 1,000 liters, 1 m high. `lines` gives the rest of its file.
-pub fn cube(lines: Str) -> Site { site.parse("length 1\nwidth 1\nheight 1\n{lines}") }
+// A tank of 1,000 liters, 1 m high.
+pub const cube_size = "length 1\nwidth 1\nheight 1\n"
+
+pub fn cube(other_lines: Str) -> Site { site.parse("{cube_size}{other_lines}") }
 
 // The refill is 1,000 liters an hour when the cube is empty, and 500 when it's full.
 pub const sloping_supply = "supply_level 2\nrefill 2 1000\n"

@@ -4,12 +4,15 @@ import ./refill
 
 pub type Footprint = round(diameter: Real) | rectangular(length: Real, width: Real)
 
+pub type HourOfDay = Int where 0 <= it <= 23
+
 // Lengths are in meters, and levels are measured up from the tank's floor.
 pub data Site {
   footprint: Footprint,
   height: Real,
   start_level: Real,
   supply_level: Real,
+  start_hour: HourOfDay,
   refill: refill.Table,
   demand: List<Real>,  // The liters that are wanted in each hour, at a steady rate.
 }
@@ -39,6 +42,7 @@ table Setting  | may_be_zero: Bool {
   height       | false
   start_level  | true
   supply_level | true
+  start_hour   | true
 }
 
 // What the file's lines have said so far.
@@ -117,6 +121,12 @@ fn Draft.footprint(self) -> Footprint {
   :rectangular(@required(:length), @required(:width))
 }
 
+fn Draft.start_hour(self) -> HourOfDay {
+  hour = @settings.get(:start_hour) else return 0
+  if HourOfDay.of(hour.round()) is some(whole) and real.whole(whole) == hour { return whole }
+  fail Mistake { message: "start_hour must be a whole number from 0 to 23" }
+}
+
 fn Draft.refill_table(self) -> refill.Table {
   if @rows.is_empty() { fail Mistake { message: "refill is missing" } }
   refill.Table(@rows) catch e {
@@ -136,6 +146,7 @@ fn Draft.finish(self) -> Site {
     height: @required(:height),
     start_level: @required(:start_level),
     supply_level: @required(:supply_level),
+    start_hour: @start_hour(),
     refill: @refill_table(),
     demand: @demand,
   }

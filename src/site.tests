@@ -74,3 +74,10 @@ test "the settings have to agree" {
   expect mistake_with("supply_level 3", "supply_level 1.9\nrefill 0 50")
     == "0: refill must be 0 at a head of 0 m, since supply_level is below the tank's rim"
 }
+
+test "a run starts at midnight, unless the file gives another hour" {
+  expect parse(sample).start_hour == 0
+  expect parse("{sample}\nstart_hour 23").start_hour == 23
+  expect mistake_in("{sample}\nstart_hour {each("24", "6.5")}")
+    == "0: start_hour must be a whole number from 0 to 23"
+}
