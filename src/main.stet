@@ -4,6 +4,7 @@
 import cli
 import io
 import system
+import ./balance
 import ./report
 import ./simulation
 import ./site
@@ -23,6 +24,7 @@ data Options { file: cli.FileOrDash }
 Options is cli.Cli { file as "FILE" }
 
 table Exit    | code: u8 {
+  unbalanced  | 1
   bad_input   | 2
   lost_output | 3
 }
@@ -41,20 +43,29 @@ fn read_site(file: cli.FileOrDash) -> site.Site {
   }
 }
 
-fn run_command_line(options: Options) {
-  campground = read_site(options.file)
-  spells = simulation.simulate(campground).spells()
+fn print_report(campground: site.Site, run: simulation.Run) {
+  ledger = balance.audit(campground, run) catch imbalance {
+    fail Failure { exit: :unbalanced, message: report.explain_imbalance(campground, imbalance) }
+  }
+
+  spells = run.spells()
   io.with_stdout(add => {
     add(report.spell_table(campground, spells))
+    add("\n{report.totals_table(ledger)}")
     add("\n{report.verdict(campground, spells)}")
   }) catch e {
     fail Failure { exit: :lost_output, message: "the output is incomplete: {e}" }
   }
 }
 
+fn simulate_file(options: Options) {
+  campground = read_site(options.file)
+  print_report(campground, simulation.simulate(campground))
+}
+
 fn main() -> u8 {
   options = cli.read<Options>("watertank") catch e { return cli.report(e) }
-  run_command_line(options) catch failure {
+  simulate_file(options) catch failure {
     return io.report(failure.exit.code, "watertank: {system.unquoted_line(failure.message)}")
   }
 

@@ -1,5 +1,6 @@
 // These tests run the real main on a simulated machine.
 import server/scenarios { CommandResult, run_command, start_command }
+import ./real
 import ./samples { cube_size, steady_supply }
 
 const busy = "{cube_size}{steady_supply}start_level 0.5\nstart_hour 23\ndemand 1600 700 100 0 500\n"
@@ -17,6 +18,15 @@ test "a whole report" with scenarios {
     Event      Starts          Ends              Lasts  Liters
     Dry spell  day 1 23:30:00  day 2 01:00:00  1:30:00   600.0  undelivered
     Overflow   day 2 02:50:00  day 2 04:00:00  1:10:00   200.0  spilled, and still going when the run ends
+
+    Totals               Liters
+    Stored at the start   500.0
+    Flowed in            3000.0
+    Delivered            2300.0
+    Spilled               200.0
+    Stored at the end    1000.0
+    Undelivered           600.0
+    The volume balance holds: it's off by 0.000000 L, and 0.001005 L is allowed.
 
     The tank doesn't last: it first runs dry on day 1 23:30:00.
 
@@ -41,6 +51,23 @@ test "a spell of less than a second is still reported" with scenarios {
     expect output_for("start_level 0.89999\ndemand 1500 0")
       .contains("Dry spell  day 1 01:00:00  day 1 01:00:00  <0:00:01    <0.1  undelivered\n")
   })
+}
+
+test "a run that loses water fails with an explanation" {
+  campground = site.parse(busy)
+  var run = simulation.simulate(campground)
+  run.legs[3].leg.end_volume = real.whole(499)
+  print_report(campground, run) catch failure {
+    expect failure.exit.code == 1
+    expect failure.message
+      == "the volume balance failed by day 2 02:00:00: 1800.000000 L in, less 1800.000000 L "
+        + "delivered and 0.000000 L spilled, is 0.000000 L, but storage changed by -1.000000 L, so "
+        + "it's off by 1.000000 L, and 0.001004 L is allowed. This is a fault in the simulator, and "
+        + "not in your file."
+    return
+  }
+
+  panic("the lost liter wasn't noticed")
 }
 
 fn refusal(message: Str) -> CommandResult {

@@ -1,5 +1,6 @@
 // The parts of the report that follow the history.
 import unicode
+import ./balance { Imbalance, Ledger }
 import ./display
 import ./real
 import ./simulation { Spell }
@@ -26,6 +27,32 @@ pub fn spell_table(site: Site, spells: [Spell]) -> Text {
   }
 
   unicode.format_table(rows, [:left, :left, :left, :right, :right])
+}
+
+pub fn totals_table(ledger: Ledger) -> Text {
+  rows: List<List<Text>> = [
+    ["Totals", "Liters"],
+    ["Stored at the start", ledger.stored_at_start.to_fixed(1)],
+    ["Flowed in", ledger.inflow.to_fixed(1)],
+    ["Delivered", ledger.delivered.to_fixed(1)],
+    ["Spilled", display.loss(ledger.spilled)],
+    ["Stored at the end", ledger.stored.to_fixed(1)],
+    ["Undelivered", display.loss(ledger.undelivered)],
+  ]
+  unicode.format_table(rows, [:left, :right]) + "The volume balance holds: {drift(ledger)}.\n"
+}
+
+pub fn explain_imbalance(site: Site, imbalance: Imbalance) -> Text {
+  ledger = imbalance.ledger
+  "the volume balance failed by {display.clock(site, display.nearest_second(imbalance.hours))}: "
+    + "{ledger.inflow.to_fixed(6)} L in, less {ledger.delivered.to_fixed(6)} L delivered and "
+    + "{ledger.spilled.to_fixed(6)} L spilled, is {ledger.net_inflow().to_fixed(6)} L, but storage "
+    + "changed by {ledger.storage_change().to_fixed(6)} L, so {drift(ledger)}. "
+    + "This is a fault in the simulator, and not in your file."
+}
+
+fn drift(ledger: Ledger) -> Text {
+  "it's off by {ledger.drift().to_fixed(6)} L, and {ledger.tolerance().to_fixed(6)} L is allowed"
 }
 
 // Answers the question that the manager came with.

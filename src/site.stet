@@ -32,6 +32,7 @@ pub fn Site.capacity(self) -> Real {
 }
 
 pub fn Site.volume_at(self, level: Real) -> Real { @capacity().mul_div(level, @height) }
+pub fn Site.level_at(self, volume: Real) -> Real { @height.mul_div(volume, @capacity()) }
 pub fn Site.refill_at(self, level: Real) -> Real { @refill.rate_at(@supply_level.sub(level)) }
 
 // The settings that have one number, and are given once.

@@ -1,0 +1,77 @@
+// Adds up a run's water, and checks that none of it appears or vanishes.
+import ./real { Real, literal }
+import ./simulation { Run }
+import ./site { Site }
+import ./tank { Leg }
+
+// Totals since the start, in liters.
+pub data Ledger {
+  inflow: Real = real.zero,
+  delivered: Real = real.zero,
+  spilled: Real = real.zero,
+  undelivered: Real = real.zero,
+  stored_at_start: Real,
+  stored: Real,
+}
+
+// The ledger as it stood when it first failed to balance.
+pub data Imbalance { hours: Real, ledger: Ledger }
+
+const milliliter = literal("0.001")
+const billion = 1_000_000_000
+
+pub fn Ledger.net_inflow(self) -> Real { @inflow.sub(@delivered).sub(@spilled) }
+pub fn Ledger.storage_change(self) -> Real { @stored.sub(@stored_at_start) }
+pub fn Ledger.drift(self) -> Real { @net_inflow().sub(@storage_change()).abs() }
+
+// A milliliter, plus a billionth of the water that has come in or been delivered.
+pub fn Ledger.tolerance(self) -> Real { milliliter.add(@inflow.add(@delivered).div_int(billion)) }
+
+// The balance is checked after every leg, so that two errors can't cancel out.
+pub fn audit(site: Site, run: Run) -> Ledger {
+  start_volume = site.volume_at(site.start_level)
+  var ledger = Ledger { stored_at_start: start_volume, stored: start_volume }
+  for simulation.TimedLeg { start, leg } in run.legs {
+    ledger.inflow = ledger.inflow.add(measure_inflow(site, leg))
+    ledger.delivered = ledger.delivered.add(leg.delivered())
+    ledger.spilled = ledger.spilled.add(leg.spilled())
+    ledger.undelivered = ledger.undelivered.add(leg.undelivered())
+    ledger.stored = leg.end_volume
+    if ledger.tolerance().is_below(ledger.drift()) {
+      fail Imbalance { hours: start.add(leg.hours), ledger }
+    }
+  }
+
+  ledger
+}
+
+// The five-point Gauss-Legendre rule on 0 to 1, as positions and their weights.
+const gauss_rule: List<(Real, Real)> = [
+  (literal("0.04691007703066800360"), literal("0.11846344252809454376")),
+  (literal("0.23076534494715845448"), literal("0.23931433524968323402")),
+  (literal("0.5"), literal("0.28444444444444444444")),
+  (literal("0.76923465505284154552"), literal("0.23931433524968323402")),
+  (literal("0.95308992296933199640"), literal("0.11846344252809454376")),
+]
+
+// Reads the site's own refill table at levels along the leg, as a meter on the pipe would. The
+// leg's formula could give the inflow too, but then the balance would hold even for a wrong leg.
+fn measure_inflow(site: Site, leg: Leg) -> Real {
+  var inflow = real.zero, elapsed = real.zero
+  while elapsed.is_below(leg.hours) {
+    // A panel spans one time constant at first, and more as the flow settles.
+    var width = leg.hours.sub(elapsed)
+    if leg.decay.sign() > 0 {
+      width = width.at_most(real.one.div(leg.decay).at_least(elapsed.div_int(4)))
+    }
+
+    for (position, weight) in gauss_rule {
+      level = site.level_at(leg.volume_after(elapsed.add(width.mul(position))))
+      inflow = inflow.add(site.refill_at(level).mul(weight).mul(width))
+    }
+
+    elapsed = elapsed.add(width)
+  }
+
+  inflow
+}

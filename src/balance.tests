@@ -1,0 +1,55 @@
+import ./real { whole }
+import ./samples { cube, sloping_supply, steady_supply }
+import ./simulation { simulate }
+
+test "the totals of a run with a dry spell and an overflow" {
+  site = cube("{steady_supply}start_level 0.5\ndemand 1600 700 100 0 500")
+  ledger = audit(site, simulate(site))
+  expect ledger.stored_at_start == whole(500) and ledger.stored == whole(1000)
+
+  // The overflow starts 5/6 of the way through an hour, so the last few places are rounded.
+  totals = [ledger.inflow, ledger.delivered, ledger.spilled, ledger.undelivered]
+  expect totals.map(liters => literal(liters.to_fixed(90)))
+    == [3000, 2300, 200, 600].map(n => whole(n))
+}
+
+test "the inflow is measured closely, however quickly the level settles" {
+  rate = each(1, 700, 5000, 40_000, 999_999_999)
+  site = cube("supply_level 0.9\nrefill 1 {rate}\nstart_level 0\ndemand 0 {rate / 2} 0")
+  expect audit(site, simulate(site)).drift().to_fixed(8) == "0.00000000"
+}
+
+type Fault = wrong_volume | wrong_time | wrong_curve | wrong_refill | missed_spill
+
+test "a wrong leg is caught where it ends" {
+  site = cube("{sloping_supply}start_level 0\ndemand 0 0 0")
+  var run = simulate(site)
+  expect run.legs.map(timed => timed.leg.state) == [:normal, :normal, :overflowing, :overflowing]
+
+  fault = each(Fault.all)
+  edit timed = run.legs[if fault == :missed_spill { 2 } else { 1 }]
+  match fault {
+    :wrong_volume => timed.leg.end_volume = literal("999.99")
+    :wrong_time => timed.leg.hours = timed.leg.hours.add(real.one.div_int(36_000))
+    :wrong_curve => timed.leg.decay = literal("0.51")
+    :wrong_refill => timed.leg.start_refill = timed.leg.start_refill.sub(real.one)
+    :missed_spill => timed.leg.state = :normal
+  }
+
+  end = timed.start.add(timed.leg.hours)
+  _ = audit(site, run) catch imbalance {
+    expect imbalance.hours == end
+    return
+  }
+
+  panic("the fault wasn't caught")
+}
+
+test "a drift within the tolerance passes, and one just over it fails" {
+  site = cube("{steady_supply}start_level 0.5\ndemand 400")
+  var run = simulate(site)
+  run.legs[0].leg.end_volume = literal("700.001001")
+  expect audit(site, run).drift() == literal("0.001001")
+  run.legs[0].leg.end_volume = literal("700.0010011")
+  expect audit(site, run) fails Imbalance { .. }
+}
