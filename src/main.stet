@@ -1,10 +1,11 @@
-// watertank FILE
+// watertank FILE [--every TIME]
 //
 // Reads a site from the file, simulates its tank, and prints a report.
 import cli
 import io
 import system
 import ./balance
+import ./history
 import ./report
 import ./simulation
 import ./site
@@ -19,9 +20,16 @@ import ./site
 //   start_hour HOUR       the time of day that the run starts at (default 0)
 //   refill HEAD RATE      meters and liters an hour, on a line for each row of the table
 //   demand LITERS...      a number for each hour, on as many lines as you like
-data Options { file: cli.FileOrDash }
+data Options {
+  file: cli.FileOrDash,
+  interval: Interval = 1h,  // the time between readings, such as 15m
+}
 
-Options is cli.Cli { file as "FILE" }
+type Interval = Duration
+  where it >= 1s and it.micros() % 1_000_000 == 0,
+    "must be a whole number of seconds, and at least 1s"
+
+Options is cli.Cli { file as "FILE", interval as "--every TIME" }
 
 table Exit    | code: u8 {
   unbalanced  | 1
@@ -43,14 +51,15 @@ fn read_site(file: cli.FileOrDash) -> site.Site {
   }
 }
 
-fn print_report(campground: site.Site, run: simulation.Run) {
+fn print_report(campground: site.Site, run: simulation.Run, interval: Interval) {
   ledger = balance.audit(campground, run) catch imbalance {
     fail Failure { exit: :unbalanced, message: report.explain_imbalance(campground, imbalance) }
   }
 
   spells = run.spells()
   io.with_stdout(add => {
-    add(report.spell_table(campground, spells))
+    history.write_table(campground, run, interval.seconds(), line => add(line))
+    add("\n{report.spell_table(campground, spells)}")
     add("\n{report.totals_table(ledger)}")
     add("\n{report.verdict(campground, spells)}")
   }) catch e {
@@ -60,7 +69,7 @@ fn print_report(campground: site.Site, run: simulation.Run) {
 
 fn simulate_file(options: Options) {
   campground = read_site(options.file)
-  print_report(campground, simulation.simulate(campground))
+  print_report(campground, simulation.simulate(campground), options.interval)
 }
 
 fn main() -> u8 {

@@ -15,6 +15,14 @@ fn output_for(lines: Str) -> Text {
 
 test "a whole report" with scenarios {
   expected = """
+    Time            Level m  Stored L  Refill L/h  Demand L/h
+    day 1 23:00:00    0.500     500.0       600.0      1600.0  |##########          |
+    day 2 00:00:00    0.000       0.0       600.0       700.0  |                    | dry
+    day 2 01:00:00    0.000       0.0       600.0       100.0  |                    |
+    day 2 02:00:00    0.500     500.0       600.0         0.0  |##########          |
+    day 2 03:00:00    1.000    1000.0       600.0       500.0  |####################| overflowing
+    day 2 04:00:00    1.000    1000.0       600.0       500.0  |####################| overflowing
+
     Event      Starts          Ends              Lasts  Liters
     Dry spell  day 1 23:30:00  day 2 01:00:00  1:30:00   600.0  undelivered
     Overflow   day 2 02:50:00  day 2 04:00:00  1:10:00   200.0  spilled, and still going when the run ends
@@ -34,6 +42,22 @@ test "a whole report" with scenarios {
   with_tool(() => {
     expect run_command("busy") == CommandResult { stdout: expected }
     expect run_command("-", input: busy) == CommandResult { stdout: expected }
+  })
+}
+
+test "the time between readings changes nothing but the history" with scenarios {
+  (interval, readings) = each(("7m", 44), ("90s", 201), ("100h", 2))
+  with_tool(() => {
+    (history_lines, rest) = run_command("busy --every {interval}").stdout.cut_text("\n\n")
+    expect history_lines.lines().size == 1 + readings
+    expect rest == run_command("busy").stdout.cut_text("\n\n").1
+  })
+}
+
+test "the time between readings is in whole seconds" with scenarios {
+  with_tool(() => {
+    refused = run_command("busy --every {each("0s", "1.5s")}")
+    expect refused.exit_code == 2 and refused.stderr.contains("must be a whole number of seconds")
   })
 }
 
@@ -57,7 +81,7 @@ test "a run that loses water fails with an explanation" {
   campground = site.parse(busy)
   var run = simulation.simulate(campground)
   run.legs[3].leg.end_volume = real.whole(499)
-  print_report(campground, run) catch failure {
+  print_report(campground, run, 1h) catch failure {
     expect failure.exit.code == 1
     expect failure.message
       == "the volume balance failed by day 2 02:00:00: 1800.000000 L in, less 1800.000000 L "

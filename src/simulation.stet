@@ -26,6 +26,11 @@ pub fn simulate(site: Site) -> Run {
   Run { legs }
 }
 
+// Where two legs meet, this is the later one.
+pub fn Run.leg_at(self, hours: Real) -> read TimedLeg {
+  @legs[@legs.partition_point(timed => not hours.is_below(timed.start)) - 1]
+}
+
 // A spell that carries on through a change in demand is still one spell.
 pub fn Run.spells(self) -> List<Spell> {
   var spells = List<Spell>(), previous = State.normal
