@@ -1,0 +1,136 @@
+// Compares the simulator with a plain model of the spec, which takes one-second steps in floats
+// and shares no code with it.
+import random
+import ./balance
+import ./real { Real }
+import ./simulation
+import ./site
+
+type Case {
+  side: F64,
+  height: F64,
+  start_level: F64,
+  supply_level: F64,
+  rows: List<(F64, F64)>,
+  demand: List<F64>,
+}
+
+// The numbers are round, so that flows often tie and levels often fall on a row of the table.
+fn random_case(seed: u32) -> Case {
+  var rng = random.new(seed)
+  height = rng.between(2, 12)
+  supply_level = rng.between(0, 20)
+  var rows = List<(F64, F64)>(), head = 0, rate = 0
+  while rows.is_empty() or head < supply_level {
+    head += rng.between(1, 8)
+    rate += 100 * rng.between(0, 5)
+    rows.push((F64(head) / 10.0, F64(rate)))
+  }
+
+  Case {
+    side: F64(rng.between(1, 2)) / 2.0,
+    height: F64(height) / 10.0,
+    start_level: F64(rng.between(0, height)) / 10.0,
+    supply_level: F64(supply_level) / 10.0,
+    rows,
+    demand: List.filled_by(8, _ => F64(100 * rng.between(0, rate / 70 + 1))),
+  }
+}
+
+fn Case.file(self) -> Text {
+  "length {@side}\nwidth {@side}\nheight {@height}\nstart_level {@start_level}\n"
+    + "supply_level {@supply_level}\n"
+    + @rows.map(((head, rate)) => "refill {head} {rate}\n").join("")
+    + @demand.map(liters => "demand {liters}\n").join("")
+}
+
+fn Case.liters_per_meter(self) -> F64 { @side * @side * 1000.0 }
+
+fn Case.refill(self, volume: F64) -> F64 {
+  head = @supply_level - (volume / @liters_per_meter()).clamp(0.0, @height)
+  if head <= 0.0 { return 0.0 }
+  var last_head = 0.0, last_rate = 0.0
+  for (row_head, rate) in @rows {
+    if head <= row_head {
+      return last_rate + (rate - last_rate) * (head - last_head) / (row_head - last_head)
+    }
+
+    last_head = row_head
+    last_rate = rate
+  }
+
+  panic("the rows cover every head")
+}
+
+// The volume a second later if the tank had no floor or rim, by the midpoint method.
+fn Case.step(self, volume: F64, demand: F64) -> F64 {
+  midway = volume + (@refill(volume) - demand) / 7200.0
+  volume + (@refill(midway) - demand) / 3600.0
+}
+
+type ModelSpell { is_dry: Bool, start: F64, end: F64, liters: F64 }
+type ModelRun { spells: List<ModelSpell> = [], volumes: List<F64> = [], delivered: F64 = 0.0 }
+
+const float_noise = 1e-9  // In liters.
+
+fn Case.run(self) -> ModelRun {
+  capacity = @height * @liters_per_meter()
+  var run = ModelRun {}, volume = @start_level * @liters_per_meter()
+  for second in 0..3600 * @demand.size {
+    run.volumes.push(volume)
+    demand = @demand[second / 3600]
+    unbounded = @step(volume, demand)
+    bounded = unbounded.clamp(0.0, capacity)
+    excess = (unbounded - bounded).abs()
+    is_dry = unbounded < 0.0
+    run.delivered += demand / 3600.0 - if is_dry { excess } else { 0.0 }
+    if excess > float_noise {
+      if not (run.spells.last() is some(last) and last.end == F64(second)) {
+        start = F64(second) + (bounded - volume) / (unbounded - volume)
+        run.spells.push(ModelSpell { is_dry, start, end: start, liters: 0.0 })
+      }
+
+      edit spell = run.spells[run.spells.size - 1]
+      spell.end = F64(second + 1)
+      spell.liters += excess
+    }
+
+    volume = bounded
+  }
+
+  run
+}
+
+fn float(number: Real) -> F64 { number.to_fixed(20).to_float() else panic("it's a number") }
+
+test "spells, readings and totals match a plain model" (seed: u32) {
+  case = random_case(seed)
+  model = case.run()
+  campground = site.parse(case.file())
+  run = simulation.simulate(campground)
+
+  spells = run.spells()
+  expect spells.size == model.spells.size
+  for at, spell in spells {
+    expected = model.spells[at]
+    expect (spell.state == :dry) == expected.is_dry
+    expect (float(spell.start) * 3600.0).is_near(expected.start, 0.1)
+    expect (float(spell.end) * 3600.0).is_near(expected.end, 0.1)
+    expect float(spell.liters).is_near(expected.liters, 0.01)
+  }
+
+  for second in 0..model.volumes.size by 1234 {
+    hours = real.whole(second).div_int(3600)
+    timed = run.leg_at(hours)
+    expect float(timed.leg.volume_after(hours.sub(timed.start)))
+      .is_near(model.volumes[second], 0.01)
+  }
+
+  expect float(balance.audit(campground, run).delivered).is_near(model.delivered, 0.01)
+}
+
+test "the random cases have plenty of both kinds of spell" {
+  spells = List.filled_by(40, seed => random_case(u32(seed)).run().spells).join([])
+  expect spells.count(spell => spell.is_dry) >= 20
+  expect spells.count(spell => not spell.is_dry) >= 20
+}
