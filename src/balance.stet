@@ -27,11 +27,23 @@ pub fn Ledger.drift(self) -> Real { @net_inflow().sub(@storage_change()).abs() }
 // A milliliter, plus a billionth of the water that has come in or been delivered.
 pub fn Ledger.tolerance(self) -> Real { milliliter.add(@inflow.add(@delivered).div_int(billion)) }
 
+// The spec's rule and the README's tolerance, with both sides a billion times as large.
+spec fn is_balanced(ledger: Ledger) -> Bool {
+  kept = ledger.inflow.value() - ledger.delivered.value() - ledger.spilled.value()
+  unexplained = kept - (ledger.stored.value() - ledger.stored_at_start.value())
+  moved = ledger.inflow.value() + ledger.delivered.value()
+  unexplained.abs() * 1_000_000_000 <= 1_000_000 * real.one.value() + moved.abs()
+}
+
 // The balance is checked after every leg, so that two errors can't cancel out.
 pub fn audit(site: Site, run: Run) -> Ledger {
+  claim if succeeds { is_balanced(result) }
+
   start_volume = site.volume_at(site.start_level)
   var ledger = Ledger { stored_at_start: start_volume, stored: start_volume }
   for simulation.TimedLeg { start, leg } in run.legs {
+    invariant is_balanced(ledger)
+
     ledger.inflow = ledger.inflow.add(measure_inflow(site, leg))
     ledger.delivered = ledger.delivered.add(leg.delivered())
     ledger.spilled = ledger.spilled.add(leg.spilled())

@@ -39,6 +39,9 @@ table Exit    | code: u8 {
 
 type Failure { exit: Exit, message: Text }
 
+// No results are printed unless the run's volumes have balanced.
+claim before io.with_stdout(_) { balance.audit returned _ }
+
 fn read_site(file: cli.FileOrDash) -> site.Site {
   bytes = io.reader_or_stdin(file.path()).read_all() catch e {
     fail Failure { exit: :bad_input, message: "{e}" }

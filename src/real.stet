@@ -11,6 +11,9 @@ const scale = Integer.from_int(10).pow(places)
 // Sums and differences are exact. Products and quotients are rounded toward zero.
 pub type Real { units: Integer }
 
+// The number in units of its last place, for claims.
+pub spec fn Real.value(self) -> Int { @units.value() }
+
 pub const zero = Real { units: Integer.from_int(0) }
 pub const one = Real { units: scale }
 
@@ -43,10 +46,20 @@ pub fn Real.div_int(self, divisor: Int) -> Real {
 
 // Rounds only once, so the answer is exact whenever 100 places can hold it.
 pub fn Real.mul_div(self, factor: Real, divisor: Real) -> Real {
-  Real { units: quotient(@units.mul(factor.units), divisor.units, :down) }
+  claim if factor.value() == divisor.value() { result.value() == @value() }
+
+  units = quotient(@units.mul(factor.units), divisor.units, :down)
+  proof close_multiples_are_equal(units.value(), @value(), divisor.value())
+  Real { units }
+}
+
+proof fn close_multiples_are_equal(a: Int, b: Int, step: Int) {
+  claim if -step.abs() < a * step - b * step < step.abs() { a == b }
 }
 
 fn quotient(dividend: Integer, divisor: Integer, rounding: Round) -> Integer {
+  claim (result.value() * divisor.value() - dividend.value()).abs() < divisor.value().abs()
+
   dividend.div_rounded(divisor, rounding) else panic("a divisor isn't zero")
 }
 

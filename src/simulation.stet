@@ -11,6 +11,13 @@ pub data Spell { state: State, start: Real, end: Real, liters: Real }
 pub data Run { legs: List<TimedLeg> }
 
 pub fn simulate(site: Site) -> Run {
+  claim every timed in result.legs { timed.leg.is_possible(site.capacity()) }
+
+  // Each leg starts with the water that the one before it left.
+  claim every at in 1..result.legs.size {
+    result.legs[at].leg.start_volume == result.legs[at - 1].leg.end_volume
+  }
+
   tank = Tank(site)
   var legs = List<TimedLeg>(), volume = site.volume_at(site.start_level)
   for hour, demand in site.demand {

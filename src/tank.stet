@@ -11,6 +11,11 @@ data Point { volume: Real, refill: Real }
 
 // The points run from empty to full, and the refill is a straight line between each and the next.
 pub type Tank { points: List<Point> }
+  where points.size >= 2,
+    points.all(
+      point => point.volume.sign() >= 0
+        and not points[points.size - 1].volume.is_below(point.volume)
+    )
 
 pub type State = normal | dry | overflowing
 
@@ -25,7 +30,25 @@ pub data Leg {
   decay: Real,  // After t hours, the net flow is e^(-decay t) of what it was.
 }
 
+// The tank holds no less than nothing, and no more than fits.
+pub spec fn fits(volume: Real, capacity: Real) -> Bool { 0 <= volume.value() <= capacity.value() }
+
+// A leg stays inside the tank. It's dry just when the tank is empty and the demand is more than the
+// refill, and overflows just when the tank is full and the refill is more than the demand.
+pub spec fn Leg.is_possible(self, capacity: Real) -> Bool {
+  volume = @start_volume.value()
+  surplus = @start_refill.value() - @demand.value()
+  fits(@start_volume, capacity)
+    and fits(@end_volume, capacity)
+    and @hours.value() >= 0
+    and (@state == :dry) == (volume == 0 and surplus < 0)
+    and (@state == :overflowing) == (volume == capacity.value() and surplus > 0)
+    and (@state == :normal or @end_volume.value() == volume)
+}
+
 pub fn Tank.new(site: Site) -> Tank {
+  claim result.capacity().value() == site.capacity().value()
+
   var levels: List<Real> = [real.zero]
   for row in reverse site.refill.rows {
     level = site.supply_level.sub(row.head)
@@ -34,7 +57,11 @@ pub fn Tank.new(site: Site) -> Tank {
 
   levels.push(site.height)
   var points = List<Point>()
-  for level in levels {
+  for at, level in levels {
+    invariant if at > 0 {
+      points.size > 0 and points[points.size - 1].volume == site.volume_at(levels[at - 1])
+    }
+
     refill = site.refill_at(level)
 
     // A point inside a flat stretch would split a leg at a time that has to be rounded, and a tank
@@ -66,6 +93,11 @@ pub fn Tank.refill_at(self, volume: Real) -> Real {
 
 // Follows the tank from `volume` until it gets to the next point, or `hours_left` is used up.
 pub fn Tank.next_leg(self, volume: Real, demand: Real, hours_left: Real) -> Leg {
+  require volume.sign() >= 0, not @capacity().is_below(volume), hours_left.sign() > 0
+  claim result.is_possible(@capacity())
+  claim result.start_volume == volume and result.demand == demand
+  claim result.hours.value() <= hours_left.value()
+
   start_refill = @refill_at(volume)
   net = start_refill.sub(demand)
   state: State = if net.sign() < 0 and volume.is_zero() {
@@ -115,6 +147,10 @@ pub fn Tank.next_leg(self, volume: Real, demand: Real, hours_left: Real) -> Leg 
 pub fn Leg.net(self) -> Real { @start_refill.sub(@demand) }
 
 pub fn Leg.volume_after(self, hours: Real) -> Real {
+  claim min(@start_volume.value(), @end_volume.value())
+    <= result.value()
+    <= max(@start_volume.value(), @end_volume.value())
+
   if @state != :normal { return @start_volume }
   between(@start_volume.add(gain(@net(), @decay, hours)), @start_volume, @end_volume)
 }
@@ -129,6 +165,20 @@ pub fn Leg.undelivered(self) -> Real { @demand.mul(@hours).sub(@delivered()) }
 // A full tank spills any surplus.
 pub fn Leg.spilled(self) -> Real {
   if @state == :overflowing { @net().mul(@hours) } else { real.zero }
+}
+
+// Campers go short only while the tank is empty, and never get more than they asked for. Water is
+// lost over the rim only while the tank is full.
+pub proof fn losses_happen_at_the_limits(leg: Leg, capacity: Real) {
+  require leg.is_possible(capacity)
+  claim leg.undelivered().value() >= 0 and leg.spilled().value() >= 0
+  claim if leg.undelivered().value() > 0 {
+    leg.start_volume.value() == 0 and leg.end_volume.value() == 0
+  }
+
+  claim if leg.spilled().value() > 0 {
+    leg.start_volume.value() == capacity.value() and leg.end_volume.value() == capacity.value()
+  }
 }
 
 // The volume that a decaying net flow adds in this time.
