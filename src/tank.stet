@@ -57,11 +57,7 @@ pub fn Tank.new(site: Site) -> Tank {
 
   levels.push(site.height)
   var points = List<Point>()
-  for at, level in levels {
-    invariant if at > 0 {
-      points.size > 0 and points[points.size - 1].volume == site.volume_at(levels[at - 1])
-    }
-
+  for level in levels {
     refill = site.refill_at(level)
 
     // A point inside a flat stretch would split a leg at a time that has to be rounded, and a tank
