@@ -17,3 +17,18 @@
 5. Water in, less what was delivered and spilled, matches the change in storage. If it doesn't, I
    get an explanation and no results.
 6. A mistake in my file is pointed out, and never guessed around.
+
+## Other rules that a user would notice
+- A dry spell is a time when the tank is empty and the demand is more than the refill. An overflow
+  is a time when it's full and the refill is more than the demand. So a tank that only touches a
+  limit, or sits at one while the flows match, has no spell.
+- A spell that carries on through a change in demand is one spell. One that's still going when the
+  run ends is shown as ending there, and says so.
+- A spell is reported however short it is. Times are rounded to the nearest second, and a length or
+  a loss that rounds to nothing is shown as `<0:00:01` or `<0.1`.
+- Demand that isn't met is lost, and isn't drawn later.
+- The supply may be below the rim. Water never flows back into it, and its refill then has to be 0
+  at a head of 0.
+- Settings and refill rows may come in any order. A repeated setting or head is refused.
+- `--every` is a whole number of seconds. There's always a reading at the start and at the end. One
+  that falls on a change in demand shows the new demand.

@@ -20,6 +20,9 @@ expect_text() {
 
 weekend="$(dirname "$0")/../examples/weekend.txt"
 expect_exit 0 "$PROGRAM" "$weekend"
+expect_text out 'Overflow   day 2 04:58:14  day 2 06:00:00  1:01:46   172.1  spilled'
+expect_text out 'Dry spell  day 2 18:50:20  day 2 22:00:00  3:09:40  1977.1  undelivered'
+expect_text out 'Dry spell  day 3 09:41:56  day 3 11:00:00  1:18:04   671.0  undelivered'
 expect_text out "The tank doesn't last"
 
 expect_exit 2 "$PROGRAM" missing
