@@ -55,8 +55,8 @@ come in or been delivered.
 **Proved,** for every run that finishes:
 - The simulated tank never holds less than nothing or more than its capacity, and each stretch
   starts with the water that the one before it left.
-- A stretch is dry just when the tank is empty and its demand is more than its refill, and overflows
-  just when the tank is full and its refill is more than its demand.
+- A stretch is dry just when it starts with an empty tank and more demand than refill, and overflows
+  just when it starts with a full tank and more refill than demand.
 - A stretch has undelivered water only if the tank is empty, and spilled water only if it's full.
   Neither amount is ever negative.
 
@@ -69,4 +69,4 @@ report. The tests compare the simulator with cases worked by hand, with a plain 
 one-second steps, and, for extreme sites and near ties, with the same formulas written separately in
 Python with 250 digits.
 
-Ten years of demand takes about five seconds and 60 MB.
+Time and memory grow with the run's length: a century of demand took 51 seconds and 610 MB.

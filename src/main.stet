@@ -41,6 +41,7 @@ type Failure { exit: Exit, message: Text }
 
 // No results are printed unless the run's volumes have balanced.
 claim before io.with_stdout(_) { balance.audit returned _ }
+claim never uses Stdout except [io.with_stdout, cli.read, cli.report]
 
 fn read_site(file: cli.FileOrDash) -> site.Site {
   bytes = io.reader_or_stdin(file.path()).read_all() catch e {
