@@ -39,7 +39,7 @@ spec fn is_balanced(ledger: Ledger) -> Bool {
 pub fn audit(site: Site, run: Run) -> Ledger {
   claim if succeeds { is_balanced(result) }
 
-  start_volume = site.volume_at(site.start_level)
+  start_volume = site.start_volume()
   var ledger = Ledger { stored_at_start: start_volume, stored: start_volume }
   for simulation.TimedLeg { start, leg } in run.legs {
     invariant is_balanced(ledger)

@@ -46,6 +46,7 @@ pub fn Real.div_int(self, divisor: Int) -> Real {
 
 // Rounds only once, so the answer is exact whenever 100 places can hold it.
 pub fn Real.mul_div(self, factor: Real, divisor: Real) -> Real {
+  claim result.value() == @value() * factor.value() / divisor.value()
   claim if factor.value() == divisor.value() { result.value() == @value() }
 
   units = quotient(@units.mul(factor.units), divisor.units, :down)
@@ -59,6 +60,7 @@ proof fn close_multiples_are_equal(a: Int, b: Int, step: Int) {
 
 fn quotient(dividend: Integer, divisor: Integer, rounding: Round) -> Integer {
   claim (result.value() * divisor.value() - dividend.value()).abs() < divisor.value().abs()
+  claim if rounding == :down { result.value() == dividend.value() / divisor.value() }
 
   dividend.div_rounded(divisor, rounding) else panic("a divisor isn't zero")
 }

@@ -10,21 +10,62 @@ pub data Spell { state: State, start: Real, end: Real, liters: Real }
 
 pub data Run { legs: List<TimedLeg> }
 
+pub spec fn TimedLeg.end(self) -> Int { @start.value() + @leg.hours.value() }
+
+// The legs fill the time from 0 to `end`, in order, with no gap or overlap.
+pub spec fn fill_time(legs: [TimedLeg], end: Int) -> Bool {
+  if legs.is_empty() { return end == 0 }
+  legs[0].start.value() == 0
+    and legs[legs.size - 1].end() == end
+    and (every timed in legs { timed.leg.hours.value() >= 0 })
+    and every at in 1..legs.size { legs[at].start.value() == legs[at - 1].end() }
+}
+
+// The first leg starts with `initial`, and each other with the water that the one before it left.
+spec fn carry_water(legs: [TimedLeg], initial: Real) -> Bool {
+  (legs.is_empty() or legs[0].leg.start_volume == initial)
+    and every at in 1..legs.size { legs[at].leg.start_volume == legs[at - 1].leg.end_volume }
+}
+
+// The leg lies within one of the file's hours, and has that hour's demand.
+spec fn TimedLeg.has_its_hours_demand(self, site: Site) -> Bool {
+  opaque
+  hour = @start.value() / real.one.value()
+  0 <= hour < site.demand.size
+    and @end() <= (hour + 1) * real.one.value()
+    and @leg.demand == site.demand[hour]
+}
+
 pub fn simulate(site: Site) -> Run {
+  claim fill_time(result.legs, site.demand.size * real.one.value())
+  claim carry_water(result.legs, site.start_volume())
+  claim every timed in result.legs { timed.has_its_hours_demand(site) }
   claim every timed in result.legs { timed.leg.is_possible(site.capacity()) }
 
-  // Each leg starts with the water that the one before it left.
-  claim every at in 1..result.legs.size {
-    result.legs[at].leg.start_volume == result.legs[at - 1].leg.end_volume
-  }
-
   tank = Tank(site)
-  var legs = List<TimedLeg>(), volume = site.volume_at(site.start_level)
+  var legs = List<TimedLeg>(), volume = site.start_volume()
+  spec initial = volume
   for hour, demand in site.demand {
+    invariant fill_time(legs, hour * real.one.value())
+    invariant carry_water(legs, initial)
+    invariant volume == if legs.is_empty() { initial } else { legs[legs.size - 1].leg.end_volume }
+    invariant every timed in legs { timed.has_its_hours_demand(site) }
+    invariant every timed in legs { timed.leg.is_possible(tank.capacity()) }
+
     var hours_left = real.one
     while hours_left.sign() > 0 {
+      invariant 0 <= hours_left.value() <= real.one.value()
+      invariant fill_time(legs, (hour + 1) * real.one.value() - hours_left.value())
+      invariant carry_water(legs, initial)
+      invariant volume == if legs.is_empty() { initial } else { legs[legs.size - 1].leg.end_volume }
+      invariant every timed in legs { timed.has_its_hours_demand(site) }
+      invariant every timed in legs { timed.leg.is_possible(tank.capacity()) }
+
       leg = tank.next_leg(volume, demand, hours_left)
-      legs.push(TimedLeg { start: real.whole(hour + 1).sub(hours_left), leg })
+      next = TimedLeg { start: real.whole(hour + 1).sub(hours_left), leg }
+      prove next.start.value() / real.one.value() == hour
+      prove next.has_its_hours_demand(site) by { unfold next.has_its_hours_demand(site) }
+      legs.push(next)
       volume = leg.end_volume
       hours_left = hours_left.sub(leg.hours)
     }

@@ -35,6 +35,12 @@ pub fn Site.volume_at(self, level: Real) -> Real { @capacity().mul_div(level, @h
 pub fn Site.level_at(self, volume: Real) -> Real { @height.mul_div(volume, @capacity()) }
 pub fn Site.refill_at(self, level: Real) -> Real { @refill.rate_at(@supply_level.sub(level)) }
 
+pub fn Site.start_volume(self) -> Real {
+  claim result.value() == @capacity().value() * @start_level.value() / @height.value()
+
+  @volume_at(@start_level)
+}
+
 // The settings that have one number, and are given once.
 table Setting  | may_be_zero: Bool {
   diameter     | false
