@@ -14,6 +14,12 @@ pub type Real { units: Integer }
 // The number in units of its last place, for claims.
 pub spec fn Real.value(self) -> Int { @units.value() }
 
+pub proof fn Real.equals_by_value(self, other: Real) {
+  claim (self == other) == (@value() == other.value())
+
+  @units.equals_by_value(other.units)
+}
+
 pub const zero = Real { units: Integer.from_int(0) }
 pub const one = Real { units: scale }
 

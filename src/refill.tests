@@ -20,3 +20,19 @@ test "a table that contradicts itself is refused" {
   expect Table([row(1, 5), row(2, 6), row(1, 5)]) fails :repeated_head(_)
   expect Table([row(2, 5), row(1, 6)]) fails :falling_rate(_, _)
 }
+
+type Small = Int where 0 <= it <= 3  // With so few, heads and rates often tie.
+
+test "a table is refused only for a repeated head or a falling rate" (pairs: List<(Small, Small)>) {
+  given = pairs.first_items(4)
+  var is_sound = true
+  for a, (head, rate) in given {
+    for b, (other_head, other_rate) in given {
+      if a != b and head == other_head { is_sound = false }
+      if head < other_head and rate > other_rate { is_sound = false }
+    }
+  }
+
+  rows = given.map(((head, rate)) => row(head, rate))
+  if is_sound { expect Table(rows) succeeds } else { expect Table(rows) fails _ }
+}
