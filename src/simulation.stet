@@ -41,6 +41,9 @@ pub fn simulate(site: Site) -> Run {
   claim carry_water(result.legs, site.start_volume())
   claim every timed in result.legs { timed.has_its_hours_demand(site) }
   claim every timed in result.legs { timed.leg.is_possible(site.capacity()) }
+  claim every timed in result.legs {
+    timed.leg.has_refills(site.capacity(), site.refill_when_empty(), site.refill_when_full())
+  }
 
   tank = Tank(site)
   var legs = List<TimedLeg>(), volume = site.start_volume()
@@ -51,6 +54,9 @@ pub fn simulate(site: Site) -> Run {
     invariant volume == if legs.is_empty() { initial } else { legs[legs.size - 1].leg.end_volume }
     invariant every timed in legs { timed.has_its_hours_demand(site) }
     invariant every timed in legs { timed.leg.is_possible(tank.capacity()) }
+    invariant every timed in legs {
+      timed.leg.has_refills(tank.capacity(), site.refill_when_empty(), site.refill_when_full())
+    }
 
     var hours_left = real.one
     while hours_left.sign() > 0 {
@@ -60,6 +66,9 @@ pub fn simulate(site: Site) -> Run {
       invariant volume == if legs.is_empty() { initial } else { legs[legs.size - 1].leg.end_volume }
       invariant every timed in legs { timed.has_its_hours_demand(site) }
       invariant every timed in legs { timed.leg.is_possible(tank.capacity()) }
+      invariant every timed in legs {
+        timed.leg.has_refills(tank.capacity(), site.refill_when_empty(), site.refill_when_full())
+      }
 
       leg = tank.next_leg(volume, demand, hours_left)
       next = TimedLeg { start: real.whole(hour + 1).sub(hours_left), leg }

@@ -33,7 +33,19 @@ pub fn Site.capacity(self) -> Real {
 
 pub fn Site.volume_at(self, level: Real) -> Real { @capacity().mul_div(level, @height) }
 pub fn Site.level_at(self, volume: Real) -> Real { @height.mul_div(volume, @capacity()) }
-pub fn Site.refill_at(self, level: Real) -> Real { @refill.rate_at(@supply_level.sub(level)) }
+
+// What the file's table gives for the head over the floor, and for the head over the rim.
+pub spec fn Site.refill_when_empty(self) -> Int { @refill.true_rate(@supply_level.value()) }
+
+pub spec fn Site.refill_when_full(self) -> Int {
+  @refill.true_rate(@supply_level.value() - @height.value())
+}
+
+pub fn Site.refill_at(self, level: Real) -> Real {
+  claim result.value() == @refill.true_rate(@supply_level.value() - level.value())
+
+  @refill.rate_at(@supply_level.sub(level))
+}
 
 pub fn Site.start_volume(self) -> Real {
   claim result.value() == @capacity().value() * @start_level.value() / @height.value()

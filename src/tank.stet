@@ -12,10 +12,9 @@ data Point { volume: Real, refill: Real }
 // The points run from empty to full, and the refill is a straight line between each and the next.
 pub type Tank { points: List<Point> }
   where points.size >= 2,
-    points.all(
-      point => point.volume.sign() >= 0
-        and not points[points.size - 1].volume.is_below(point.volume)
-    )
+    points[0].volume.is_zero(),
+    points[1..].all(point => point.volume.sign() > 0),
+    points[..points.size - 1].all(point => point.volume.is_below(points[points.size - 1].volume))
 
 pub type State = normal | dry | overflowing
 
@@ -46,8 +45,19 @@ pub spec fn Leg.is_possible(self, capacity: Real) -> Bool {
     and (@state == :normal or @end_volume.value() == volume)
 }
 
+// A leg that starts with an empty or a full tank has the given refill for that level.
+pub spec fn Leg.has_refills(self, capacity: Real, when_empty: Int, when_full: Int) -> Bool {
+  (@start_volume.value() != 0 or @start_refill.value() == when_empty)
+    and (@start_volume.value() != capacity.value() or @start_refill.value() == when_full)
+}
+
+pub spec fn Tank.refill_when_empty(self) -> Int { @points[0].refill.value() }
+pub spec fn Tank.refill_when_full(self) -> Int { @points[@points.size - 1].refill.value() }
+
 pub fn Tank.new(site: Site) -> Tank {
   claim result.capacity().value() == site.capacity().value()
+  claim result.refill_when_empty() == site.refill_when_empty()
+  claim result.refill_when_full() == site.refill_when_full()
 
   var levels: List<Real> = [real.zero]
   for row in reverse site.refill.rows {
@@ -57,7 +67,13 @@ pub fn Tank.new(site: Site) -> Tank {
 
   levels.push(site.height)
   var points = List<Point>()
-  for level in levels {
+  for at, level in levels {
+    invariant points.is_empty() == (at == 0)
+    invariant at == 0 or points[0].refill.value() == site.refill_when_empty()
+    invariant at == 0
+      or points[points.size - 1].refill.value()
+        == site.refill.true_rate(site.supply_level.value() - levels[at - 1].value())
+
     refill = site.refill_at(level)
 
     // A point inside a flat stretch would split a leg at a time that has to be rounded, and a tank
@@ -82,6 +98,9 @@ fn Tank.points_around(self, volume: Real, is_rising: Bool) -> (Point, Point) {
 }
 
 pub fn Tank.refill_at(self, volume: Real) -> Real {
+  claim if volume.value() == 0 { result.value() == @refill_when_empty() }
+  claim if volume.value() == @capacity().value() { result.value() == @refill_when_full() }
+
   (lower, upper) = @points_around(volume, is_rising: true)
   change = upper.refill.sub(lower.refill)
   lower.refill.add(change.mul_div(volume.sub(lower.volume), upper.volume.sub(lower.volume)))
@@ -91,6 +110,7 @@ pub fn Tank.refill_at(self, volume: Real) -> Real {
 pub fn Tank.next_leg(self, volume: Real, demand: Real, hours_left: Real) -> Leg {
   require volume.sign() >= 0, not @capacity().is_below(volume), hours_left.sign() > 0
   claim result.is_possible(@capacity())
+  claim result.has_refills(@capacity(), @refill_when_empty(), @refill_when_full())
   claim result.start_volume == volume and result.demand == demand
   claim result.hours.value() <= hours_left.value()
 

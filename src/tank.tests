@@ -46,3 +46,35 @@ test "the level stops at a supply that's below the rim, and never drains into it
   expect first_leg(supply, 0, "0", hours: 100).end_volume.to_fixed(6) == "500.000000"
   expect first_leg(supply, 800, "0").end_volume == whole(800)
 }
+
+test "the refill at any volume is the table's for that level" (steps: List<(u8, Bool)>, at: u8) {
+  // Some stretches of the table are flat, and the supply may be below the rim or above it.
+  var rows = "", head = 0, rate = 0
+  for (step, is_flat) in steps.first_items(8) {
+    head += 1 + step % 5
+    if not is_flat { rate += step }
+    rows.add("refill {F64(head) / 10.0} {rate}\n")
+  }
+
+  campground = site.parse(
+    "diameter 0.7\nheight 1\nstart_level 0\ndemand 0\nsupply_level {F64(head) / 10.0}\n"
+      + "refill 5 {rate}\n{rows}"
+  )
+
+  level = whole(at).div_int(255)
+  expect Tank(campground)
+      .refill_at(campground.volume_at(level))
+      .sub(campground.refill_at(level))
+      .to_fixed(90)
+    == real.zero.to_fixed(90)
+}
+
+test "the closest rows are still apart in the smallest tank" {
+  speck = site.parse(
+    "diameter 0.000000000001\nheight 0.000000000003\nstart_level 0\ndemand 0\n"
+      + "supply_level 0.000000000003\nrefill 0.000000000001 1\nrefill 0.000000000002 5\n"
+      + "refill 0.000000000003 6"
+  )
+
+  expect Tank(speck).points.map(point => point.refill) == [6, 5, 1, 0].map(rate => whole(rate))
+}
