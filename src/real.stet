@@ -8,7 +8,7 @@ import big { Integer }
 const places = 100
 const scale = Integer.from_int(10).pow(places)
 
-// Sums and differences are exact. Products and quotients are rounded toward zero.
+// Sums and differences are exact. Products and quotients are rounded toward zero, but for `mul_up`.
 pub type Real { units: Integer }
 
 // The number in units of its last place, for claims.
@@ -46,6 +46,20 @@ pub fn Real.sub(self, other: Real) -> Real { Real { units: @units.sub(other.unit
 pub fn Real.mul(self, other: Real) -> Real { @mul_div(other, one) }
 pub fn Real.div(self, divisor: Real) -> Real { @mul_div(one, divisor) }
 
+// Rounds up, so that the product of two positive numbers is never zero.
+pub fn Real.mul_up(self, other: Real) -> Real {
+  claim result.value() == (@value() * other.value()).ceil_div(one.value())
+
+  units = quotient(@units.mul(other.units), scale, :ceiling)
+  proof is_ceiling(units.value(), @value() * other.value(), one.value())
+  Real { units }
+}
+
+proof fn is_ceiling(rounded: Int, dividend: Int, divisor: Int) {
+  require divisor > 0, 0 <= rounded * divisor - dividend < divisor
+  claim rounded == dividend.ceil_div(divisor)
+}
+
 pub fn Real.div_int(self, divisor: Int) -> Real {
   Real { units: quotient(@units, Integer.from_int(divisor), :down) }
 }
@@ -67,6 +81,9 @@ proof fn close_multiples_are_equal(a: Int, b: Int, step: Int) {
 fn quotient(dividend: Integer, divisor: Integer, rounding: Round) -> Integer {
   claim (result.value() * divisor.value() - dividend.value()).abs() < divisor.value().abs()
   claim if rounding == :down { result.value() == dividend.value() / divisor.value() }
+  claim if rounding == :ceiling and divisor.value() > 0 {
+    result.value() * divisor.value() >= dividend.value()
+  }
 
   dividend.div_rounded(divisor, rounding) else panic("a divisor isn't zero")
 }

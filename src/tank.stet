@@ -42,7 +42,7 @@ pub spec fn Leg.is_possible(self, capacity: Real) -> Bool {
     and @hours.value() >= 0
     and (@state == :dry) == (volume == 0 and surplus < 0)
     and (@state == :overflowing) == (volume == capacity.value() and surplus > 0)
-    and (@state == :normal or @end_volume.value() == volume)
+    and (@state == :normal or @end_volume.value() == volume and @hours.value() > 0)
 }
 
 // A leg that starts with an empty or a full tank has the given refill for that level.
@@ -171,30 +171,79 @@ pub fn Leg.volume_after(self, hours: Real) -> Real {
   between(@start_volume.add(gain(@net(), @decay, hours)), @start_volume, @end_volume)
 }
 
+// A leg's amounts of water, as numbers that claims can add up. A loss is rounded up in the last
+// place, so that even the shortest spell loses something.
+pub spec fn Leg.true_delivered(self) -> Int {
+  opaque
+  rate = if @state == :dry { @start_refill } else { @demand }
+  rate.value() * @hours.value() / real.one.value()
+}
+
+pub spec fn Leg.true_undelivered(self) -> Int {
+  opaque
+  if @state != :dry { return 0 }
+  ((@demand.value() - @start_refill.value()) * @hours.value()).ceil_div(real.one.value())
+}
+
+pub spec fn Leg.true_spilled(self) -> Int {
+  opaque
+  if @state != :overflowing { return 0 }
+  ((@start_refill.value() - @demand.value()) * @hours.value()).ceil_div(real.one.value())
+}
+
 // An empty tank delivers only what's flowing in.
 pub fn Leg.delivered(self) -> Real {
+  claim result.value() == @true_delivered()
+
   (if @state == :dry { @start_refill } else { @demand }).mul(@hours)
 }
 
-pub fn Leg.undelivered(self) -> Real { @demand.mul(@hours).sub(@delivered()) }
+pub fn Leg.undelivered(self) -> Real {
+  claim result.value() == @true_undelivered()
+
+  if @state == :dry { @demand.sub(@start_refill).mul_up(@hours) } else { real.zero }
+}
 
 // A full tank spills any surplus.
 pub fn Leg.spilled(self) -> Real {
-  if @state == :overflowing { @net().mul(@hours) } else { real.zero }
+  claim result.value() == @true_spilled()
+
+  if @state == :overflowing { @net().mul_up(@hours) } else { real.zero }
 }
 
-// Campers go short only while the tank is empty, and never get more than they asked for. Water is
-// lost over the rim only while the tank is full.
+// Campers go short only while the tank is empty, and water is lost over the rim only while it's
+// full. Every dry or overflowing leg does lose some.
 pub proof fn losses_happen_at_the_limits(leg: Leg, capacity: Real) {
   require leg.is_possible(capacity)
-  claim leg.undelivered().value() >= 0 and leg.spilled().value() >= 0
-  claim if leg.undelivered().value() > 0 {
+  claim leg.true_undelivered() >= 0 and leg.true_spilled() >= 0
+  claim (leg.true_undelivered() > 0) == (leg.state == :dry)
+  claim (leg.true_spilled() > 0) == (leg.state == :overflowing)
+  claim if leg.true_undelivered() > 0 {
     leg.start_volume.value() == 0 and leg.end_volume.value() == 0
   }
 
-  claim if leg.spilled().value() > 0 {
+  claim if leg.true_spilled() > 0 {
     leg.start_volume.value() == capacity.value() and leg.end_volume.value() == capacity.value()
   }
+}
+
+// These liters are what flows at this rate in this time, but for rounding in the last place.
+spec fn is_flow(liters: Int, rate: Int, hours: Real) -> Bool {
+  (liters * real.one.value() - rate * hours.value()).abs() < real.one.value()
+}
+
+// Rules 3 and 4 of NOTES.md, by the tank's volume and its table alone, whatever the leg's state.
+pub proof fn amounts_follow_the_table(leg: Leg, capacity: Real, when_empty: Int, when_full: Int) {
+  require leg.is_possible(capacity), leg.has_refills(capacity, when_empty, when_full)
+
+  spec demand = leg.demand.value()
+  spec is_empty = leg.start_volume.value() == 0
+  spec is_full = leg.start_volume.value() == capacity.value()
+  spec drawn = if is_empty { min(demand, when_empty) } else { demand }
+  spec surplus = if is_full { max(when_full - demand, 0) } else { 0 }
+  claim is_flow(leg.true_delivered(), drawn, leg.hours)
+  claim is_flow(leg.true_undelivered(), demand - drawn, leg.hours)
+  claim is_flow(leg.true_spilled(), surplus, leg.hours)
 }
 
 // The volume that a decaying net flow adds in this time.

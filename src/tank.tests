@@ -78,3 +78,10 @@ test "the closest rows are still apart in the smallest tank" {
 
   expect Tank(speck).points.map(point => point.refill) == [6, 5, 1, 0].map(rate => whole(rate))
 }
+
+test "the shortest dry spell or overflow still loses something" {
+  instant = literal("0.{"0".repeat(99)}1")
+  tank = tank_with(steady_supply)
+  expect tank.next_leg(whole(0), literal("600.1"), instant).undelivered() == instant
+  expect tank.next_leg(whole(1000), literal("599.9"), instant).spilled() == instant
+}
