@@ -1,6 +1,6 @@
 // Adds up a run's water, and checks that none of it appears or vanishes.
 import ./real { Real, literal }
-import ./simulation { Run }
+import ./simulation { Run, TimedLeg }
 import ./site { Site }
 import ./tank { Leg }
 
@@ -35,20 +35,48 @@ spec fn is_balanced(ledger: Ledger) -> Bool {
   unexplained.abs() * 1_000_000_000 <= 1_000_000 * real.one.value() + moved.abs()
 }
 
+// The ledger has the amounts of these legs, each counted once, and the water that they leave.
+pub spec fn Ledger.adds_up(self, legs: [TimedLeg]) -> Bool {
+  @delivered.value() == legs.sum(timed => timed.leg.true_delivered())
+    and @spilled.value() == legs.sum(timed => timed.leg.true_spilled())
+    and @undelivered.value() == legs.sum(timed => timed.leg.true_undelivered())
+    and @stored == if legs.last() is some(last) { last.leg.end_volume } else { @stored_at_start }
+}
+
 // The balance is checked after every leg, so that two errors can't cancel out.
 pub fn audit(site: Site, run: Run) -> Ledger {
   claim if succeeds { is_balanced(result) }
+  claim if succeeds {
+    result.adds_up(run.legs) and result.stored_at_start == site.start_volume()
+  }
+
+  // The inflow is what was measured, and not whatever would make the totals balance.
+  claim if succeeds and (every timed in run.legs { measure_inflow(site, timed.leg) returns _ }) {
+    result.inflow.value() == run.legs.sum(timed => measure_inflow(site, timed.leg).value())
+  }
+
+  // A run is refused only if the totals of its legs up to some point don't balance, or are
+  // negative.
+  claim if fails Imbalance { ledger, .. } {
+    (not is_balanced(ledger) or ledger.inflow.value() + ledger.delivered.value() < 0)
+      and any count in 1..=run.legs.size { ledger.adds_up(run.legs[..count]) }
+  }
 
   start_volume = site.start_volume()
   var ledger = Ledger { stored_at_start: start_volume, stored: start_volume }
-  for simulation.TimedLeg { start, leg } in run.legs {
+  for at, TimedLeg { start, leg } in run.legs {
     invariant is_balanced(ledger)
+    invariant ledger.adds_up(run.legs[..at])
+    invariant if every timed in run.legs { measure_inflow(site, timed.leg) returns _ } {
+      ledger.inflow.value() == run.legs[..at].sum(timed => measure_inflow(site, timed.leg).value())
+    }
 
     ledger.inflow = ledger.inflow.add(measure_inflow(site, leg))
     ledger.delivered = ledger.delivered.add(leg.delivered())
     ledger.spilled = ledger.spilled.add(leg.spilled())
     ledger.undelivered = ledger.undelivered.add(leg.undelivered())
     ledger.stored = leg.end_volume
+    prove ledger.adds_up(run.legs[..at + 1])
     if ledger.tolerance().is_below(ledger.drift()) {
       fail Imbalance { hours: start.add(leg.hours), ledger }
     }
