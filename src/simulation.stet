@@ -6,7 +6,14 @@ import ./tank { Leg, State, Tank }
 pub data TimedLeg { start: Real, leg: Leg }
 
 // A dry spell with the liters that went undelivered, or an overflow with those that were spilled.
-pub data Spell { state: State, start: Real, end: Real, liters: Real }
+pub data Spell {
+  state: State,
+  start: Real,
+  end: Real,
+  liters: Real,
+  first_leg: ProofOnly<Int>,
+  last_leg: ProofOnly<Int>,
+}
 
 pub data Run { legs: List<TimedLeg> }
 
@@ -88,18 +95,70 @@ pub fn Run.leg_at(self, hours: Real) -> read TimedLeg {
   @legs[@legs.partition_point(timed => not hours.is_below(timed.start)) - 1]
 }
 
+// The spell is a series of dry legs or of overflowing ones, with their times and their losses. The
+// legs just before and after it have another state, so it's never reported in pieces.
+spec fn Spell.is_whole(self, legs: [TimedLeg]) -> Bool {
+  opaque
+  0 <= @first_leg <= @last_leg < legs.size
+    and @state != :normal
+    and (every at in @first_leg..=@last_leg { legs[at].leg.state == @state })
+    and (@first_leg == 0 or legs[@first_leg - 1].leg.state != @state)
+    and (@last_leg == legs.size - 1 or legs[@last_leg + 1].leg.state != @state)
+    and @start == legs[@first_leg].start
+    and @end.value() == legs[@last_leg].end()
+    and @liters.value() == legs[@first_leg..@last_leg + 1].sum(timed => timed.lost())
+}
+
+spec fn TimedLeg.lost(self) -> Int { @leg.true_undelivered() + @leg.true_spilled() }
+
+// The spells are whole and in order, and every dry or overflowing leg is in one.
+pub spec fn are_all_spells(spells: [Spell], legs: [TimedLeg]) -> Bool {
+  (every spell in spells { spell.is_whole(legs) })
+    and (every at in 1..spells.size { spells[at - 1].last_leg < spells[at].first_leg })
+    and every at in 0..legs.size {
+      legs[at].leg.state == :normal
+        or any spell in spells { spell.first_leg <= at <= spell.last_leg }
+    }
+}
+
+pub spec fn total_liters(spells: [Spell], state: State) -> Int {
+  spells.sum(spell => if spell.state == state { spell.liters.value() } else { 0 })
+}
+
 // A spell that carries on through a change in demand is still one spell.
 pub fn Run.spells(self) -> List<Spell> {
+  claim are_all_spells(result, @legs)
+  claim total_liters(result, :dry) == @legs.sum(timed => timed.leg.true_undelivered())
+  claim total_liters(result, :overflowing) == @legs.sum(timed => timed.leg.true_spilled())
+
   var spells = List<Spell>(), previous = State.normal
-  for TimedLeg { start, leg } in @legs {
+  for at, TimedLeg { start, leg } in @legs {
+    invariant previous == if at == 0 { :normal } else { @legs[at - 1].leg.state }
+    invariant previous == :normal
+      or spells.size > 0
+        and spells[spells.size - 1].last_leg == at - 1
+        and spells[spells.size - 1].state == previous
+    invariant are_all_spells(spells, @legs[..at])
+    invariant total_liters(spells, :dry) == @legs[..at].sum(timed => timed.leg.true_undelivered())
+    invariant total_liters(spells, :overflowing)
+      == @legs[..at].sum(timed => timed.leg.true_spilled())
+
     if leg.state != :normal {
       if leg.state != previous {
-        spells.push(Spell { state: leg.state, start, end: start, liters: real.zero })
+        spells.push(Spell {
+          state: leg.state,
+          start,
+          end: start,
+          liters: real.zero,
+          first_leg: proof_only(at),
+          last_leg: proof_only(at),
+        })
       }
 
       edit spell = spells[spells.size - 1]
       spell.end = start.add(leg.hours)
       spell.liters = spell.liters.add(leg.undelivered()).add(leg.spilled())
+      spell.last_leg = proof_only(at)
     }
 
     previous = leg.state
