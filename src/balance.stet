@@ -47,7 +47,7 @@ pub spec fn Ledger.adds_up(self, legs: [TimedLeg]) -> Bool {
 pub fn audit(site: Site, run: Run) -> Ledger {
   claim if succeeds { is_balanced(result) }
   claim if succeeds {
-    result.adds_up(run.legs) and result.stored_at_start == site.start_volume()
+    result.adds_up(run.legs) and result.stored_at_start.value() == site.true_start_volume()
   }
 
   // The inflow is what was measured, and not whatever would make the totals balance.

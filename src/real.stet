@@ -43,8 +43,13 @@ pub fn Real.is_below(self, other: Real) -> Bool { @units.compare(other.units) < 
 pub fn Real.abs(self) -> Real { Real { units: @units.abs() } }
 pub fn Real.add(self, other: Real) -> Real { Real { units: @units.add(other.units) } }
 pub fn Real.sub(self, other: Real) -> Real { Real { units: @units.sub(other.units) } }
-pub fn Real.mul(self, other: Real) -> Real { @mul_div(other, one) }
 pub fn Real.div(self, divisor: Real) -> Real { @mul_div(one, divisor) }
+
+pub fn Real.mul(self, other: Real) -> Real {
+  claim result.value() == @value() * other.value() / one.value()
+
+  @mul_div(other, one)
+}
 
 // Rounds up, so that the product of two positive numbers is never zero.
 pub fn Real.mul_up(self, other: Real) -> Real {
@@ -61,6 +66,8 @@ proof fn is_ceiling(rounded: Int, dividend: Int, divisor: Int) {
 }
 
 pub fn Real.div_int(self, divisor: Int) -> Real {
+  claim result.value() == @value() / divisor
+
   Real { units: quotient(@units, Integer.from_int(divisor), :down) }
 }
 

@@ -20,7 +20,7 @@ pub data Run { legs: List<TimedLeg> }
 pub spec fn TimedLeg.end(self) -> Int { @start.value() + @leg.hours.value() }
 
 // The legs fill the time from 0 to `end`, in order, with no gap or overlap.
-pub spec fn fill_time(legs: [TimedLeg], end: Int) -> Bool {
+spec fn fill_time(legs: [TimedLeg], end: Int) -> Bool {
   if legs.is_empty() { return end == 0 }
   legs[0].start.value() == 0
     and legs[legs.size - 1].end() == end
@@ -29,8 +29,8 @@ pub spec fn fill_time(legs: [TimedLeg], end: Int) -> Bool {
 }
 
 // The first leg starts with `initial`, and each other with the water that the one before it left.
-spec fn carry_water(legs: [TimedLeg], initial: Real) -> Bool {
-  (legs.is_empty() or legs[0].leg.start_volume == initial)
+spec fn carry_water(legs: [TimedLeg], initial: Int) -> Bool {
+  (legs.is_empty() or legs[0].leg.start_volume.value() == initial)
     and every at in 1..legs.size { legs[at].leg.start_volume == legs[at - 1].leg.end_volume }
 }
 
@@ -43,39 +43,42 @@ spec fn TimedLeg.has_its_hours_demand(self, site: Site) -> Bool {
     and @leg.demand == site.demand[hour]
 }
 
+// The legs are a run of this site, from its start up to the time `end`.
+spec fn follow_site(legs: [TimedLeg], site: Site, end: Int) -> Bool {
+  capacity = site.true_capacity()
+  fill_time(legs, end)
+    and carry_water(legs, site.true_start_volume())
+    and (every timed in legs { timed.has_its_hours_demand(site) })
+    and (every timed in legs { timed.leg.is_possible(capacity) })
+    and every timed in legs {
+      timed.leg.has_refills(capacity, site.refill_when_empty(), site.refill_when_full())
+    }
+}
+
+pub spec fn Run.is_of(self, site: Site) -> Bool {
+  follow_site(@legs, site, site.demand.size * real.one.value())
+}
+
+// This is the water that's in the tank after these legs.
+spec fn leave(legs: [TimedLeg], site: Site, volume: Real) -> Bool {
+  last = legs.last() else return volume.value() == site.true_start_volume()
+  volume == last.leg.end_volume
+}
+
 pub fn simulate(site: Site) -> Run {
-  claim fill_time(result.legs, site.demand.size * real.one.value())
-  claim carry_water(result.legs, site.start_volume())
-  claim every timed in result.legs { timed.has_its_hours_demand(site) }
-  claim every timed in result.legs { timed.leg.is_possible(site.capacity()) }
-  claim every timed in result.legs {
-    timed.leg.has_refills(site.capacity(), site.refill_when_empty(), site.refill_when_full())
-  }
+  claim result.is_of(site)
 
   tank = Tank(site)
   var legs = List<TimedLeg>(), volume = site.start_volume()
-  spec initial = volume
   for hour, demand in site.demand {
-    invariant fill_time(legs, hour * real.one.value())
-    invariant carry_water(legs, initial)
-    invariant volume == if legs.is_empty() { initial } else { legs[legs.size - 1].leg.end_volume }
-    invariant every timed in legs { timed.has_its_hours_demand(site) }
-    invariant every timed in legs { timed.leg.is_possible(tank.capacity()) }
-    invariant every timed in legs {
-      timed.leg.has_refills(tank.capacity(), site.refill_when_empty(), site.refill_when_full())
-    }
+    invariant follow_site(legs, site, hour * real.one.value())
+    invariant leave(legs, site, volume)
 
     var hours_left = real.one
     while hours_left.sign() > 0 {
       invariant 0 <= hours_left.value() <= real.one.value()
-      invariant fill_time(legs, (hour + 1) * real.one.value() - hours_left.value())
-      invariant carry_water(legs, initial)
-      invariant volume == if legs.is_empty() { initial } else { legs[legs.size - 1].leg.end_volume }
-      invariant every timed in legs { timed.has_its_hours_demand(site) }
-      invariant every timed in legs { timed.leg.is_possible(tank.capacity()) }
-      invariant every timed in legs {
-        timed.leg.has_refills(tank.capacity(), site.refill_when_empty(), site.refill_when_full())
-      }
+      invariant follow_site(legs, site, (hour + 1) * real.one.value() - hours_left.value())
+      invariant leave(legs, site, volume)
 
       leg = tank.next_leg(volume, demand, hours_left)
       next = TimedLeg { start: real.whole(hour + 1).sub(hours_left), leg }

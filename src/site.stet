@@ -21,14 +21,38 @@ pub data Mistake { line_number: Int? = none, message: Text }
 
 const liters_per_cubic_meter = real.whole(1000)
 
-// In liters.
-pub fn Site.capacity(self) -> Real {
-  area = match @footprint {
+// In square meters, with each product rounded down in the last place.
+spec fn Footprint.true_area(self) -> Int {
+  opaque
+  one = real.one.value()
+  match self {
+    :round(diameter) => real.pi.value() * (diameter.value() * diameter.value() / one) / one / 4
+    :rectangular(length, width) => length.value() * width.value() / one
+  }
+}
+
+fn Footprint.area(self) -> Real {
+  claim result.value() == @true_area()
+
+  match self {
     :round(diameter) => real.pi.mul(diameter.mul(diameter)).div_int(4)
     :rectangular(length, width) => length.mul(width)
   }
+}
 
-  area.mul(@height).mul(liters_per_cubic_meter)
+pub spec fn Site.true_capacity(self) -> Int {
+  opaque
+  @footprint.true_area() * @height.value() / real.one.value() * 1000
+}
+
+// In liters.
+pub fn Site.capacity(self) -> Real {
+  claim result.value() == @true_capacity()
+
+  cubic_meters = @footprint.area().mul(@height)
+  prove liters_per_cubic_meter.value() == 1000 * real.one.value()
+  prove cubic_meters.value() == @footprint.true_area() * @height.value() / real.one.value()
+  cubic_meters.mul(liters_per_cubic_meter)
 }
 
 pub fn Site.volume_at(self, level: Real) -> Real { @capacity().mul_div(level, @height) }
@@ -47,8 +71,13 @@ pub fn Site.refill_at(self, level: Real) -> Real {
   @refill.rate_at(@supply_level.sub(level))
 }
 
+pub spec fn Site.true_start_volume(self) -> Int {
+  opaque
+  if @height.is_zero() { 0 } else { @true_capacity() * @start_level.value() / @height.value() }
+}
+
 pub fn Site.start_volume(self) -> Real {
-  claim result.value() == @capacity().value() * @start_level.value() / @height.value()
+  claim result.value() == @true_start_volume()
 
   @volume_at(@start_level)
 }

@@ -30,32 +30,32 @@ pub data Leg {
 }
 
 // The tank holds no less than nothing, and no more than fits.
-pub spec fn fits(volume: Real, capacity: Real) -> Bool { 0 <= volume.value() <= capacity.value() }
+pub spec fn fits(volume: Real, capacity: Int) -> Bool { 0 <= volume.value() <= capacity }
 
 // A leg stays inside the tank. It's dry just when the tank is empty and the demand is more than the
 // refill, and overflows just when the tank is full and the refill is more than the demand.
-pub spec fn Leg.is_possible(self, capacity: Real) -> Bool {
+pub spec fn Leg.is_possible(self, capacity: Int) -> Bool {
   volume = @start_volume.value()
   surplus = @start_refill.value() - @demand.value()
   fits(@start_volume, capacity)
     and fits(@end_volume, capacity)
     and @hours.value() >= 0
     and (@state == :dry) == (volume == 0 and surplus < 0)
-    and (@state == :overflowing) == (volume == capacity.value() and surplus > 0)
+    and (@state == :overflowing) == (volume == capacity and surplus > 0)
     and (@state == :normal or @end_volume.value() == volume and @hours.value() > 0)
 }
 
 // A leg that starts with an empty or a full tank has the given refill for that level.
-pub spec fn Leg.has_refills(self, capacity: Real, when_empty: Int, when_full: Int) -> Bool {
+pub spec fn Leg.has_refills(self, capacity: Int, when_empty: Int, when_full: Int) -> Bool {
   (@start_volume.value() != 0 or @start_refill.value() == when_empty)
-    and (@start_volume.value() != capacity.value() or @start_refill.value() == when_full)
+    and (@start_volume.value() != capacity or @start_refill.value() == when_full)
 }
 
 pub spec fn Tank.refill_when_empty(self) -> Int { @points[0].refill.value() }
 pub spec fn Tank.refill_when_full(self) -> Int { @points[@points.size - 1].refill.value() }
 
 pub fn Tank.new(site: Site) -> Tank {
-  claim result.capacity().value() == site.capacity().value()
+  claim result.capacity().value() == site.true_capacity()
   claim result.refill_when_empty() == site.refill_when_empty()
   claim result.refill_when_full() == site.refill_when_full()
 
@@ -109,8 +109,8 @@ pub fn Tank.refill_at(self, volume: Real) -> Real {
 // Follows the tank from `volume` until it gets to the next point, or `hours_left` is used up.
 pub fn Tank.next_leg(self, volume: Real, demand: Real, hours_left: Real) -> Leg {
   require volume.sign() >= 0, not @capacity().is_below(volume), hours_left.sign() > 0
-  claim result.is_possible(@capacity())
-  claim result.has_refills(@capacity(), @refill_when_empty(), @refill_when_full())
+  claim result.is_possible(@capacity().value())
+  claim result.has_refills(@capacity().value(), @refill_when_empty(), @refill_when_full())
   claim result.start_volume == volume and result.demand == demand
   claim result.hours.value() <= hours_left.value()
 
@@ -213,7 +213,7 @@ pub fn Leg.spilled(self) -> Real {
 
 // Campers go short only while the tank is empty, and water is lost over the rim only while it's
 // full. Every dry or overflowing leg does lose some.
-pub proof fn losses_happen_at_the_limits(leg: Leg, capacity: Real) {
+pub proof fn losses_happen_at_the_limits(leg: Leg, capacity: Int) {
   require leg.is_possible(capacity)
   claim leg.true_undelivered() >= 0 and leg.true_spilled() >= 0
   claim (leg.true_undelivered() > 0) == (leg.state == :dry)
@@ -223,7 +223,7 @@ pub proof fn losses_happen_at_the_limits(leg: Leg, capacity: Real) {
   }
 
   claim if leg.true_spilled() > 0 {
-    leg.start_volume.value() == capacity.value() and leg.end_volume.value() == capacity.value()
+    leg.start_volume.value() == capacity and leg.end_volume.value() == capacity
   }
 }
 
@@ -233,12 +233,12 @@ spec fn is_flow(liters: Int, rate: Int, hours: Real) -> Bool {
 }
 
 // Rules 3 and 4 of NOTES.md, by the tank's volume and its table alone, whatever the leg's state.
-pub proof fn amounts_follow_the_table(leg: Leg, capacity: Real, when_empty: Int, when_full: Int) {
+pub proof fn amounts_follow_the_table(leg: Leg, capacity: Int, when_empty: Int, when_full: Int) {
   require leg.is_possible(capacity), leg.has_refills(capacity, when_empty, when_full)
 
   spec demand = leg.demand.value()
   spec is_empty = leg.start_volume.value() == 0
-  spec is_full = leg.start_volume.value() == capacity.value()
+  spec is_full = leg.start_volume.value() == capacity
   spec drawn = if is_empty { min(demand, when_empty) } else { demand }
   spec surplus = if is_full { max(when_full - demand, 0) } else { 0 }
   claim is_flow(leg.true_delivered(), drawn, leg.hours)
