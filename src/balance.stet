@@ -39,7 +39,7 @@ spec fn is_balanced(ledger: Ledger) -> Bool {
 pub spec fn Ledger.adds_up(self, legs: [TimedLeg]) -> Bool {
   @delivered.value() == legs.sum(timed => timed.leg.true_delivered())
     and @spilled.value() == legs.sum(timed => timed.leg.true_spilled())
-    and @undelivered.value() == legs.sum(timed => timed.leg.true_undelivered())
+    and @undelivered.value() == simulation.total_undelivered(legs)
     and @stored == if legs.last() is some(last) { last.leg.end_volume } else { @stored_at_start }
 }
 

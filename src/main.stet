@@ -56,11 +56,32 @@ fn read_site(file: cli.FileOrDash) -> site.Site {
 }
 
 fn print_report(campground: site.Site, run: simulation.Run, interval: Interval) {
+  proved require run.is_of(campground)
+
+  // The report ends with the run's own spells and totals, and then the verdict.
+  claim before report.spell_table(_, spells) { simulation.are_all_spells(spells, run.legs) }
+  claim before report.totals_table(ledger) { ledger.adds_up(run.legs) }
+  claim if succeeds {
+    any report.spell_table(_, _) returned spells {
+      any report.totals_table(_) returned totals {
+        any report.verdict(_, _) returned verdict {
+          io.printed() is some(out) and out.ends_with("\n{spells}\n{totals}\n{verdict}")
+        }
+      }
+    }
+  }
+
+  // The manager is told that the tank lasts just when nothing went undelivered.
+  claim every report.verdict(_, _) returned verdict {
+    report.says_it_lasts(verdict) == (simulation.total_undelivered(run.legs) == 0)
+  }
+
   ledger = balance.audit(campground, run) catch imbalance {
     fail Failure { exit: :unbalanced, message: report.explain_imbalance(campground, imbalance) }
   }
 
   spells = run.spells()
+  proof simulation.dry_spells_lose_water(spells, run.legs, campground.true_capacity())
   io.with_stdout(add => {
     history.write_table(campground, run, interval.seconds(), line => add(line))
     add("\n{report.spell_table(campground, spells)}")

@@ -55,8 +55,15 @@ fn drift(ledger: Ledger) -> Text {
   "it's off by {ledger.drift().to_fixed(6)} L, and {ledger.tolerance().to_fixed(6)} L is allowed"
 }
 
+pub spec fn says_it_lasts(verdict: Str) -> Bool {
+  opaque
+  verdict.starts_with("The tank lasts")
+}
+
 // Answers the question that the manager came with.
 pub fn verdict(site: Site, spells: [Spell]) -> Text {
+  claim says_it_lasts(result) == not simulation.has_dry_spell(spells)
+
   first = spells.first_where(spell => spell.state == :dry)
     else return "The tank lasts: all of the demand is met.\n"
   when = display.clock(site, display.nearest_second(first.start))

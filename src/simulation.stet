@@ -128,10 +128,35 @@ pub spec fn total_liters(spells: [Spell], state: State) -> Int {
   spells.sum(spell => if spell.state == state { spell.liters.value() } else { 0 })
 }
 
+pub spec fn total_undelivered(legs: [TimedLeg]) -> Int {
+  legs.sum(timed => timed.leg.true_undelivered())
+}
+
+pub spec fn has_dry_spell(spells: [Spell]) -> Bool {
+  opaque
+  any spell in spells { spell.state == :dry }
+}
+
+// There's a dry spell just when some water went undelivered.
+pub proof fn dry_spells_lose_water(spells: [Spell], legs: [TimedLeg], capacity: Int) {
+  require are_all_spells(spells, legs)
+  require every timed in legs { timed.leg.is_possible(capacity) }
+  claim has_dry_spell(spells) == (total_undelivered(legs) != 0)
+
+  prove every timed in legs {
+    timed.leg.true_undelivered() >= 0
+      and (timed.leg.true_undelivered() > 0) == (timed.leg.state == :dry)
+  } by {
+    tank.losses_happen_at_the_limits(timed.leg, capacity)
+  }
+
+  prove has_dry_spell(spells) == any timed in legs { timed.leg.state == :dry }
+}
+
 // A spell that carries on through a change in demand is still one spell.
 pub fn Run.spells(self) -> List<Spell> {
   claim are_all_spells(result, @legs)
-  claim total_liters(result, :dry) == @legs.sum(timed => timed.leg.true_undelivered())
+  claim total_liters(result, :dry) == total_undelivered(@legs)
   claim total_liters(result, :overflowing) == @legs.sum(timed => timed.leg.true_spilled())
 
   var spells = List<Spell>(), previous = State.normal
@@ -142,7 +167,7 @@ pub fn Run.spells(self) -> List<Spell> {
         and spells[spells.size - 1].last_leg == at - 1
         and spells[spells.size - 1].state == previous
     invariant are_all_spells(spells, @legs[..at])
-    invariant total_liters(spells, :dry) == @legs[..at].sum(timed => timed.leg.true_undelivered())
+    invariant total_liters(spells, :dry) == total_undelivered(@legs[..at])
     invariant total_liters(spells, :overflowing)
       == @legs[..at].sum(timed => timed.leg.true_spilled())
 
