@@ -37,8 +37,8 @@ spec fn is_balanced(ledger: Ledger) -> Bool {
 
 // The ledger has the amounts of these legs, each counted once, and the water that they leave.
 pub spec fn Ledger.adds_up(self, legs: [TimedLeg]) -> Bool {
-  @delivered.value() == legs.sum(timed => timed.leg.true_delivered())
-    and @spilled.value() == legs.sum(timed => timed.leg.true_spilled())
+  @delivered.value() == simulation.total_delivered(legs)
+    and @spilled.value() == simulation.total_spilled(legs)
     and @undelivered.value() == simulation.total_undelivered(legs)
     and @stored == if legs.last() is some(last) { last.leg.end_volume } else { @stored_at_start }
 }

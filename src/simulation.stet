@@ -55,8 +55,29 @@ spec fn follow_site(legs: [TimedLeg], site: Site, end: Int) -> Bool {
     }
 }
 
+pub spec fn total_delivered(legs: [TimedLeg]) -> Int {
+  legs.sum(timed => timed.leg.true_delivered())
+}
+
+pub spec fn total_undelivered(legs: [TimedLeg]) -> Int {
+  legs.sum(timed => timed.leg.true_undelivered())
+}
+
+pub spec fn total_spilled(legs: [TimedLeg]) -> Int { legs.sum(timed => timed.leg.true_spilled()) }
+
+spec fn total(liters: [Real]) -> Int { liters.sum(each => each.value()) }
+
+// Each leg's demand times its hours, with nothing rounded.
+spec fn total_wanted(legs: [TimedLeg]) -> Int { legs.sum(timed => timed.wanted()) }
+
+spec fn TimedLeg.wanted(self) -> Int {
+  opaque
+  @leg.demand.value() * @leg.hours.value()
+}
+
 pub spec fn Run.is_of(self, site: Site) -> Bool {
   follow_site(@legs, site, site.demand.size * real.one.value())
+    and total_wanted(@legs) == total(site.demand) * real.one.value()
 }
 
 // This is the water that's in the tank after these legs.
@@ -72,18 +93,23 @@ pub fn simulate(site: Site) -> Run {
   var legs = List<TimedLeg>(), volume = site.start_volume()
   for hour, demand in site.demand {
     invariant follow_site(legs, site, hour * real.one.value())
+    invariant total_wanted(legs) == total(site.demand[..hour]) * real.one.value()
     invariant leave(legs, site, volume)
 
     var hours_left = real.one
     while hours_left.sign() > 0 {
       invariant 0 <= hours_left.value() <= real.one.value()
       invariant follow_site(legs, site, (hour + 1) * real.one.value() - hours_left.value())
+      invariant total_wanted(legs) + demand.value() * hours_left.value()
+        == total(site.demand[..hour + 1]) * real.one.value()
       invariant leave(legs, site, volume)
 
       leg = tank.next_leg(volume, demand, hours_left)
       next = TimedLeg { start: real.whole(hour + 1).sub(hours_left), leg }
       prove next.start.value() / real.one.value() == hour
       prove next.has_its_hours_demand(site) by { unfold next.has_its_hours_demand(site) }
+      prove next.wanted() + demand.value() * (hours_left.value() - leg.hours.value())
+        == demand.value() * hours_left.value()
       legs.push(next)
       volume = leg.end_volume
       hours_left = hours_left.sub(leg.hours)
@@ -91,6 +117,38 @@ pub fn simulate(site: Site) -> Run {
   }
 
   Run { legs }
+}
+
+// No demand goes missing or is counted twice: each liter in the file is either delivered or
+// reported as undelivered, but for rounding in the last place of each leg.
+pub proof fn all_demand_is_accounted_for(run: Run, site: Site) {
+  require run.is_of(site)
+  claim (total_delivered(run.legs) + total_undelivered(run.legs) - total(site.demand)).abs()
+    <= 2 * run.legs.size
+
+  legs_account_for_demand(run.legs)
+}
+
+proof fn legs_account_for_demand(legs: [TimedLeg]) {
+  claim (
+    (total_delivered(legs) + total_undelivered(legs)) * real.one.value() - total_wanted(legs)
+  ).abs() <= 2 * legs.size * real.one.value()
+
+  if legs.last() is some(last) {
+    legs_account_for_demand(legs[..legs.size - 1])
+    prove (
+      (last.leg.true_delivered() + last.leg.true_undelivered()) * real.one.value() - last.wanted()
+    ).abs() <= 2 * real.one.value()
+  }
+}
+
+// A tank is never said to run dry if, when empty, its supply keeps up with every hour's demand.
+pub proof fn an_ample_supply_lasts(run: Run, site: Site) {
+  require run.is_of(site)
+  require every demand in site.demand { demand.value() <= site.refill_when_empty() }
+  claim total_undelivered(run.legs) == 0
+
+  prove every timed in run.legs { timed.leg.true_undelivered() == 0 }
 }
 
 // Where two legs meet, this is the later one.
@@ -128,10 +186,6 @@ pub spec fn total_liters(spells: [Spell], state: State) -> Int {
   spells.sum(spell => if spell.state == state { spell.liters.value() } else { 0 })
 }
 
-pub spec fn total_undelivered(legs: [TimedLeg]) -> Int {
-  legs.sum(timed => timed.leg.true_undelivered())
-}
-
 pub spec fn has_dry_spell(spells: [Spell]) -> Bool {
   opaque
   any spell in spells { spell.state == :dry }
@@ -157,7 +211,7 @@ pub proof fn dry_spells_lose_water(spells: [Spell], legs: [TimedLeg], capacity: 
 pub fn Run.spells(self) -> List<Spell> {
   claim are_all_spells(result, @legs)
   claim total_liters(result, :dry) == total_undelivered(@legs)
-  claim total_liters(result, :overflowing) == @legs.sum(timed => timed.leg.true_spilled())
+  claim total_liters(result, :overflowing) == total_spilled(@legs)
 
   var spells = List<Spell>(), previous = State.normal
   for at, TimedLeg { start, leg } in @legs {
@@ -168,8 +222,7 @@ pub fn Run.spells(self) -> List<Spell> {
         and spells[spells.size - 1].state == previous
     invariant are_all_spells(spells, @legs[..at])
     invariant total_liters(spells, :dry) == total_undelivered(@legs[..at])
-    invariant total_liters(spells, :overflowing)
-      == @legs[..at].sum(timed => timed.leg.true_spilled())
+    invariant total_liters(spells, :overflowing) == total_spilled(@legs[..at])
 
     if leg.state != :normal {
       if leg.state != previous {
