@@ -5,7 +5,11 @@ import ./site { Site }
 pub const seconds_per_hour = 3600
 
 // Rounding takes up to half of the second that an event's time may be off by.
-pub fn nearest_second(hours: Real) -> Int { hours.mul(real.whole(seconds_per_hour)).round() }
+pub fn nearest_second(hours: Real) -> Int {
+  claim 2 * (result * real.one.value() - hours.value() * 3600).abs() <= real.one.value()
+
+  hours.mul(real.whole(seconds_per_hour)).round()
+}
 
 // The day and time of day that it is this many seconds into the run, as in "day 2 07:30:00".
 pub fn clock(site: Site, seconds: Int) -> Text {

@@ -105,6 +105,8 @@ pub fn Real.at_most(self, high: Real) -> Real {
 
 // Returns the nearest whole number.
 pub fn Real.round(self) -> Int {
+  claim 2 * (result * one.value() - @value()).abs() <= one.value()
+
   quotient(@units, scale, :half_up).to_int() else panic("only times and counts are rounded")
 }
 

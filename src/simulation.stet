@@ -153,6 +153,13 @@ pub proof fn an_ample_supply_lasts(run: Run, site: Site) {
 
 // Where two legs meet, this is the later one.
 pub fn Run.leg_at(self, hours: Real) -> read TimedLeg {
+  claim every end: Real {
+    if fill_time(@legs, end.value()) and hours.value() <= end.value() {
+      result.start.value() <= hours.value()
+        and (hours.value() < result.end() or hours.value() == end.value())
+    }
+  }
+
   @legs[@legs.partition_point(timed => not hours.is_below(timed.start)) - 1]
 }
 
