@@ -100,10 +100,23 @@ type Draft {
   demand: List<Real> = [],
 }
 
+// An editor may show any of these as the end of a line. In a comment, one would hide what looks
+// like the next line, and a run without that line's demand could say that the tank lasts.
+const unusual_line_breaks: List<Text> = ["\r", "\u{b}", "\u{c}", "\u{85}", "\u{2028}", "\u{2029}"]
+
 pub fn parse(text: Str) -> Site {
   var draft = Draft {}
   for index, line in text.trim_prefix("\u{feff}").lines() {
-    words = line.cut('#').0.words().list()
+    (content, comment) = line.trim_end().cut('#')
+    if comment is some(note) and unusual_line_breaks.any(mark => note.contains(mark)) {
+      fail Mistake {
+        line_number: index + 1,
+        message: "a comment has an unusual line break in it, so save the file with LF or CR LF "
+          + "line endings",
+      }
+    }
+
+    words = content.words().list()
     name = words.first() else continue
     draft.add_line(name, words[1..]) catch e {
       fail Mistake { line_number: index + 1, message: e.message }

@@ -81,3 +81,10 @@ test "a run starts at midnight, unless the file gives another hour" {
   expect mistake_in("{sample}\nstart_hour {each("24", "6.5")}")
     == "0: start_hour must be a whole number from 0 to 23"
 }
+
+test "a comment can't hide what an editor shows as the next line" {
+  line_break = each("\r", "\u{b}", "\u{c}", "\u{85}", "\u{2028}", "\u{2029}")
+  expect mistake_with("20.5\n", "20.5  # Friday{line_break}demand 9000\n")
+    == "10: a comment has an unusual line break in it, so save the file with LF or CR LF line endings"
+  expect parse(sample.replace("\n", "\r\r\n")) == parse(sample)
+}
