@@ -104,7 +104,18 @@ type Draft {
 // like the next line, and a run without that line's demand could say that the tank lasts.
 const unusual_line_breaks: List<Text> = ["\r", "\u{b}", "\u{c}", "\u{85}", "\u{2028}", "\u{2029}"]
 
+// There's something to simulate, the water fits, and the table gives a refill for every level with
+// no jump at the supply's own.
+spec fn Site.makes_sense(self) -> Bool {
+  @demand.size > 0
+    and @start_level.value() <= @height.value()
+    and (any row in @refill.rows { row.head.value() >= @supply_level.value() })
+    and (@supply_level.value() >= @height.value() or @refill.true_rate(0) == 0)
+}
+
 pub fn parse(text: Str) -> Site {
+  claim if succeeds { result.makes_sense() }
+
   var draft = Draft {}
   for index, line in text.trim_prefix("\u{feff}").lines() {
     (content, comment) = line.trim_end().cut('#')
@@ -218,6 +229,8 @@ fn Draft.finish(self) -> Site {
 
 // Says why the settings don't make a site that can be simulated.
 fn Site.contradiction(self) -> Text? {
+  claim (result is none) == @makes_sense()
+
   if @demand.is_empty() { return "demand is missing" }
   if @height.is_below(@start_level) { return "start_level is above the tank's height" }
   if @refill.highest_head().is_below(@supply_level) {

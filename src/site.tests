@@ -1,3 +1,4 @@
+import random
 import ./real { literal, whole }
 
 const sample = """
@@ -87,4 +88,78 @@ test "a comment can't hide what an editor shows as the next line" {
   expect mistake_with("20.5\n", "20.5  # Friday{line_break}demand 9000\n")
     == "10: a comment has an unusual line break in it, so save the file with LF or CR LF line endings"
   expect parse(sample.replace("\n", "\r\r\n")) == parse(sample)
+}
+
+// A number with any digits that a file may have, as it's written and as its value.
+fn any_number(edit rng: random.Rng) -> (Text, Real) {
+  before = rng.below(Int(10).pow(rng.between(1, 9)))
+  places = rng.between(1, 12)
+  after = 1 + rng.below(Int(10).pow(places) - 1)
+  (
+    "{before}.{after.zero_pad(places)}",
+    whole(before).add(whole(after).div_int(Int(10).pow(places))),
+  )
+}
+
+test "every number is read exactly, whatever the order of the lines" (seed: u32) {
+  var rng = random.new(seed)
+  var numbers = List<(Text, Real)>()
+  for _ in 0..7 { numbers.push(any_number(edit rng)) }
+  numbers.sort_with((a, b) => a.1.is_below(b.1))
+  [width, start, rate, supply, height, head, length] = numbers else panic("there are seven")
+
+  var lines: List<Text> = [
+    "length {length.0}",
+    "\twidth  {width.0} ",
+    "height {height.0}#height 1",
+    "start_level {start.0}",
+    "supply_level {supply.0}",
+    "refill {head.0} {rate.0}",
+    "refill 0 0",
+    "# demand 1",
+    "",
+  ]
+  lines.grow_by(3, "demand")
+  rng.shuffle(edit lines)
+
+  var demand = List<Real>()
+  for edit line in lines {
+    if line != "demand" { continue }
+    for _ in 0..rng.between(1, 30) {
+      (written, liters) = any_number(edit rng)
+      line.add(" {written}")
+      demand.push(liters)
+    }
+  }
+
+  expect parse(lines.join("\n")) == Site {
+    footprint: :rectangular(length.1, width.1),
+    height: height.1,
+    start_level: start.1,
+    supply_level: supply.1,
+    start_hour: 0,
+    refill: refill.Table([refill.Row { head: head.1, rate: rate.1 }]),
+    demand,
+  }
+}
+
+test "no setting may be given twice, even with the same number" {
+  name = each(Setting.all).name
+  expect mistake_in("{name} 1\n{name} 1") == "2: {name} is given twice"
+}
+
+test "only levels and the hour may be 0" {
+  name = each("diameter", "length", "width", "height")
+  expect mistake_in("{name} 0") == "1: {name} can't be 0"
+}
+
+test "nothing extra on a line is passed over" {
+  expect mistake_with("refill 1 200", "refill 1 200 2 300") == "8: refill needs a head and a rate"
+  expect mistake_with("width 1.5", "width 1 5") == "3: width needs one number, with no unit"
+  expect mistake_with("demand 0", "0") == "11: \"0\" isn't a setting"
+}
+
+test "a diameter can't go with a length or a width" {
+  expect mistake_with(each("length 2", "width 1.5", "# A comment"), "diameter 2")
+    == "0: give either a diameter, or a length and a width"
 }
