@@ -1,8 +1,8 @@
 #!/usr/bin/env python3
-"""Checks the printed events of extreme sites against a reference with 250 digits.
+"""Checks the printed events, readings, totals and verdict of extreme sites.
 
-A model that takes steps can't follow these: the tanks run from specks to seas, and the demand is
-often within 1e-12 of the refill at the floor or the rim.
+The reference has 250 digits. A model that takes steps can't follow these: the tanks run from specks
+to seas, and the demand is often within 1e-12 of the refill at the floor or the rim.
 """
 import os
 import random
@@ -14,6 +14,14 @@ getcontext().prec = 250
 ZERO, TINY, LARGEST = Decimal(0), Decimal("1e-12"), Decimal("999999999.999999999999")
 
 
+def pi():
+    """By the Gauss-Legendre iteration, which doubles the correct digits each time."""
+    a, b, t = Decimal(1), Decimal("0.5").sqrt(), Decimal("0.25")
+    for step in range(9):
+        a, b, t = (a + b) / 2, (a * b).sqrt(), t - 2**step * ((a - b) / 2) ** 2
+    return (a + b) ** 2 / (4 * t)
+
+
 def refill(rows, head):
     for (low_head, low_rate), (high_head, high_rate) in zip([(ZERO, ZERO)] + rows, rows):
         if low_head < head <= high_head:
@@ -21,10 +29,10 @@ def refill(rows, head):
     return ZERO
 
 
-def true_spells(area, height, level, supply, rows, demands):
-    """Returns [name, start, end, liters] for each spell, with the times in hours."""
+def true_run(area, height, level, supply, rows, demands):
+    """Returns the spells and each hour's level. A spell is [name, start, end, liters], in hours."""
     corners = {ZERO, height} | {supply - head for head in [ZERO] + [head for head, _ in rows]}
-    spells = []
+    spells, levels = [], [level]
     for hour, demand in enumerate(demands):
         now, end = Decimal(hour), Decimal(hour + 1)
         while now < end:
@@ -52,7 +60,8 @@ def true_spells(area, height, level, supply, rows, demands):
                 now, level = now + needed, corner
             else:
                 now, level = end, min(max(later, ZERO), height)
-    return spells
+        levels.append(level)
+    return spells, levels
 
 
 def allowed(number):
@@ -87,24 +96,84 @@ def printed_spells(report):
         yield name, start, end, Decimal(liters)
 
 
+def footprints(side):
+    """Returns a square, an oblong and a round tank's lines, each with its liters per meter."""
+    width = max(allowed(side / 3), TINY)
+    return [
+        (f"length {side:f}\nwidth {side:f}\n", side * side * 1000),
+        (f"length {side:f}\nwidth {width:f}\n", side * width * 1000),
+        (f"diameter {side:f}\n", pi() * side * side * 250),
+    ]
+
+
+def check_spells(report, expected):
+    printed = list(printed_spells(report))
+    assert [spell[0] for spell in printed] == [spell[0] for spell in expected]
+    for (_, start, end, liters), (_, true_start, true_end, true_liters) in zip(printed, expected):
+        assert abs(start - true_start * 3600) <= Decimal("0.501")
+        assert abs(end - true_end * 3600) <= Decimal("0.501")
+        assert abs(liters - true_liters) <= Decimal("0.1")
+
+
+def check_readings(report, area, levels, rates, demands):
+    printed = re.findall(r"^day \d+ \S+ +(\S+) +(\S+) +(\S+) +(\S+) +\|", report, re.MULTILINE)
+    assert len(printed) == len(levels)
+    for row, level, rate, demand in zip(printed, levels, rates, demands + demands[-1:]):
+        assert abs(Decimal(row[0]) - level) <= Decimal("0.000501")
+        for shown, true in zip(row[1:], (level * area, rate, demand)):
+            assert abs(Decimal(shown) - true) <= Decimal("0.0501")
+
+
+def check_totals(report, spells, first_volume, last_volume, demands):
+    def lost(name):
+        return sum(spell[3] for spell in spells if spell[0] == name)
+
+    def printed(name):
+        return Decimal(re.search(rf"^{name} +<?([\d.]+)$", report, re.MULTILINE)[1])
+
+    delivered = sum(demands) - lost("Dry spell")
+    assert abs(printed("Stored at the start") - first_volume) <= Decimal("0.0501")
+    assert abs(printed("Stored at the end") - last_volume) <= Decimal("0.0501")
+    assert abs(printed("Delivered") - delivered) <= Decimal("0.0501")
+    assert abs(printed("Undelivered") - lost("Dry spell")) <= Decimal("0.1")
+    assert abs(printed("Spilled") - lost("Overflow")) <= Decimal("0.1")
+
+    # The inflow is measured, so it has the balance's tolerance as well as its rounding.
+    inflow = last_volume - first_volume + delivered + lost("Overflow")
+    assert abs(printed("Flowed in") - inflow) <= Decimal("0.051") + (inflow + delivered) / 10**9
+
+
+def check_verdict(report):
+    first_dry = re.search(r"^Dry spell +(day \d+ \S+)", report, re.MULTILINE)
+    assert report.splitlines()[-1] == (
+        f"The tank doesn't last: it first runs dry on {first_dry[1]}."
+        if first_dry
+        else "The tank lasts: all of the demand is met."
+    )
+
+
 checked = 0
 for seed in range(int(os.environ.get("SITES", 200))):
     side, height, level, supply, rows, demands = random_site(random.Random(seed))
-    text = f"length {side:f}\nwidth {side:f}\nheight {height:f}\nstart_level {level:f}\n"
-    text += f"supply_level {supply:f}\ndemand {' '.join(f'{each:f}' for each in demands)}\n"
-    text += "".join(f"refill {head:f} {rate:f}\n" for head, rate in rows)
-    run = subprocess.run([os.environ["PROGRAM"], "-"], input=text, capture_output=True, text=True)
-    assert run.returncode == 0, f"{text}{run.stderr}"
+    for text, area in footprints(side):
+        text += f"height {height:f}\nstart_level {level:f}\nsupply_level {supply:f}\n"
+        text += f"demand {' '.join(f'{each:f}' for each in demands)}\n"
+        text += "".join(f"refill {head:f} {rate:f}\n" for head, rate in rows)
+        command = [os.environ["PROGRAM"], "-"]
+        run = subprocess.run(command, input=text, capture_output=True, text=True)
+        assert run.returncode == 0, f"{text}{run.stderr}"
 
-    printed = list(printed_spells(run.stdout))
-    expected = true_spells(side * side * 1000, height, level, supply, rows, demands)
-    context = f"seed {seed}\n{text}{run.stdout}"
-    assert [spell[0] for spell in printed] == [spell[0] for spell in expected], context
-    for (_, start, end, liters), (_, true_start, true_end, true_liters) in zip(printed, expected):
-        assert abs(start - true_start * 3600) <= Decimal("0.501"), context
-        assert abs(end - true_end * 3600) <= Decimal("0.501"), context
-        assert abs(liters - true_liters) <= Decimal("0.1"), context
-    checked += len(expected)
+        spells, levels = true_run(area, height, level, supply, rows, demands)
+        rates = [refill(rows, supply - each) for each in levels]
+        try:
+            check_spells(run.stdout, spells)
+            check_readings(run.stdout, area, levels, rates, demands)
+            check_totals(run.stdout, spells, levels[0] * area, levels[-1] * area, demands)
+            check_verdict(run.stdout)
+        except AssertionError:
+            print(f"seed {seed}\n{text}{run.stdout}")
+            raise
+        checked += len(spells)
 
-assert checked >= 100, f"only {checked} spells were checked"
+assert checked >= 300, f"only {checked} spells were checked"
 print(f"{checked} spells match")
