@@ -47,3 +47,22 @@ test "an exponential undoes a logarithm" (number: u32) {
   x = one.add(whole(number).div_int(7))
   expect x.ln().exp_minus().sub(one.div(x)).to_fixed(94) == zero.to_fixed(94)
 }
+
+// arctan(1 / n) = 1 / n - 1 / (3 n^3) + 1 / (5 n^5) - ...
+fn arctan_of_inverse(n: Int) -> Real {
+  var sum = zero, power = one.div_int(n), exponent = 1
+  while not power.is_zero() {
+    sum = sum.add(power.div_int(exponent))
+    power = power.div_int(-n * n)
+    exponent += 2
+  }
+
+  sum
+}
+
+test "pi agrees with Machin's formula" {
+  quarter = arctan_of_inverse(5).mul(whole(4)).sub(arctan_of_inverse(239))
+  expect quarter.mul(whole(4)).sub(pi).to_fixed(96) == zero.to_fixed(96)
+}
+
+expect parse("0.{"1".repeat(101)}") is none

@@ -85,3 +85,10 @@ test "the shortest dry spell or overflow still loses something" {
   expect tank.next_leg(whole(0), literal("600.1"), instant).undelivered() == instant
   expect tank.next_leg(whole(1000), literal("599.9"), instant).spilled() == instant
 }
+
+test "a level that only rounding carries to the floor uses all the time" {
+  // The decay is a third, which is rounded down, so the formula overshoots in the last places.
+  supply = "supply_level 3\nrefill 3 1000\n"
+  leg = first_leg(supply, 600, "1000", hours: 5000)
+  expect leg.state == :normal and leg.hours == whole(5000) and leg.end_volume == whole(0)
+}

@@ -30,3 +30,9 @@ expect_text err 'no such file or folder'
 
 expect_exit 0 "$PROGRAM" --help
 expect_text out usage
+
+# A report that's cut short mustn't pass for a whole one.
+if [ -w /dev/full ]; then
+  expect_exit 3 sh -c '"$0" "$1" > /dev/full' "$PROGRAM" "$weekend"
+  expect_text err 'the output is incomplete'
+fi
