@@ -43,6 +43,11 @@ type Failure { exit: Exit, message: Text }
 claim before io.with_stdout(_) { balance.audit returned _ }
 claim never uses Stdout except [io.with_stdout, cli.read, cli.report]
 
+// What's reported is a run of the site that was read.
+claim before print_report(campground, run, _) {
+  run.is_of(campground) and read_site returned campground
+}
+
 fn read_site(file: cli.FileOrDash) -> site.Site {
   bytes = io.reader_or_stdin(file.path()).read_all() catch e {
     fail Failure { exit: :bad_input, message: "{e}" }
@@ -56,7 +61,7 @@ fn read_site(file: cli.FileOrDash) -> site.Site {
 }
 
 fn print_report(campground: site.Site, run: simulation.Run, interval: Interval) {
-  proved require run.is_of(campground)
+  claim before io.with_stdout(_) { balance.audit(campground, run) returned _ }
 
   // The report ends with the run's own spells and totals, and then the verdict.
   claim before report.spell_table(_, spells) { simulation.are_all_spells(spells, run.legs) }
@@ -73,7 +78,9 @@ fn print_report(campground: site.Site, run: simulation.Run, interval: Interval) 
 
   // The manager is told that the tank lasts just when nothing went undelivered.
   claim every report.verdict(_, _) returned verdict {
-    report.says_it_lasts(verdict) == (simulation.total_undelivered(run.legs) == 0)
+    if run.is_of(campground) {
+      report.says_it_lasts(verdict) == (simulation.total_undelivered(run.legs) == 0)
+    }
   }
 
   ledger = balance.audit(campground, run) catch imbalance {
@@ -81,7 +88,12 @@ fn print_report(campground: site.Site, run: simulation.Run, interval: Interval) 
   }
 
   spells = run.spells()
-  proof simulation.dry_spells_lose_water(spells, run.legs, campground.true_capacity())
+  prove if run.is_of(campground) {
+    simulation.has_dry_spell(spells) == (simulation.total_undelivered(run.legs) != 0)
+  } by {
+    simulation.dry_spells_lose_water(spells, run.legs, campground.true_capacity())
+  }
+
   io.with_stdout(add => {
     history.write_table(campground, run, interval.seconds(), line => add(line))
     add("\n{report.spell_table(campground, spells)}")
