@@ -76,13 +76,7 @@ pub fn Real.mul_div(self, factor: Real, divisor: Real) -> Real {
   claim result.value() == @value() * factor.value() / divisor.value()
   claim if factor.value() == divisor.value() { result.value() == @value() }
 
-  units = quotient(@units.mul(factor.units), divisor.units, :down)
-  proof close_multiples_are_equal(units.value(), @value(), divisor.value())
-  Real { units }
-}
-
-proof fn close_multiples_are_equal(a: Int, b: Int, step: Int) {
-  claim if -step.abs() < a * step - b * step < step.abs() { a == b }
+  Real { units: quotient(@units.mul(factor.units), divisor.units, :down) }
 }
 
 fn quotient(dividend: Integer, divisor: Integer, rounding: Round) -> Integer {

@@ -79,21 +79,12 @@ pub fn Table.rate_at(self, head: Real) -> Real {
   if index == 0 { return higher.rate }
   lower = @rows[index - 1]
   rise = higher.rate.sub(lower.rate).mul_div(head.sub(lower.head), higher.head.sub(lower.head))
-  rate = lower.rate.add(rise)
-  prove rate.value() == rate_on_line(lower, higher, head.value())
   proof true_rate_between_rows(self, index, head.value())
-  rate
+  lower.rate.add(rise)
 }
 
 proof fn true_rate_between_rows(rates: Table, at: Int, head: Int) {
   require 1 <= at < rates.rows.size
   require rates.rows[at - 1].head.value() < head <= rates.rows[at].head.value()
   claim rates.true_rate(head) == rate_on_line(rates.rows[at - 1], rates.rows[at], head)
-
-  if head == rates.rows[at].head.value() {
-    prove rates.true_rate(head) == rates.rows[at].rate.value()
-    prove rate_on_line(rates.rows[at - 1], rates.rows[at], head) == rates.rows[at].rate.value()
-  } else {
-    prove rates.rows.find_where(row => row.head.value() > head) == at
-  }
 }

@@ -107,7 +107,7 @@ pub fn simulate(site: Site) -> Run {
       leg = tank.next_leg(volume, demand, hours_left)
       next = TimedLeg { start: real.whole(hour + 1).sub(hours_left), leg }
       prove next.start.value() / real.one.value() == hour
-      prove next.has_its_hours_demand(site) by { unfold next.has_its_hours_demand(site) }
+      prove next.has_its_hours_demand(site)
       prove next.wanted() + demand.value() * (hours_left.value() - leg.hours.value())
         == demand.value() * hours_left.value()
       legs.push(next)
@@ -207,11 +207,7 @@ pub proof fn dry_spells_lose_water(spells: [Spell], legs: [TimedLeg], capacity: 
   prove every timed in legs {
     timed.leg.true_undelivered() >= 0
       and (timed.leg.true_undelivered() > 0) == (timed.leg.state == :dry)
-  } by {
-    tank.losses_happen_at_the_limits(timed.leg, capacity)
   }
-
-  prove has_dry_spell(spells) == any timed in legs { timed.leg.state == :dry }
 }
 
 // A spell that carries on through a change in demand is still one spell.

@@ -51,7 +51,6 @@ pub fn Site.capacity(self) -> Real {
 
   cubic_meters = @footprint.area().mul(@height)
   prove liters_per_cubic_meter.value() == 1000 * real.one.value()
-  prove cubic_meters.value() == @footprint.true_area() * @height.value() / real.one.value()
   cubic_meters.mul(liters_per_cubic_meter)
 }
 

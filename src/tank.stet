@@ -70,9 +70,6 @@ pub fn Tank.new(site: Site) -> Tank {
   for at, level in levels {
     invariant points.is_empty() == (at == 0)
     invariant at == 0 or points[0].refill.value() == site.refill_when_empty()
-    invariant at == 0
-      or points[points.size - 1].refill.value()
-        == site.refill.true_rate(site.supply_level.value() - levels[at - 1].value())
 
     refill = site.refill_at(level)
 
