@@ -14,3 +14,22 @@ test "the totals don't show a tiny loss as nothing" {
   expect totals.lines().filter(line => line.ends_with("<0.1")).map(line => line.cut(' ').0)
     == ["Spilled", "Undelivered"]
 }
+
+fn spell_lines(lines: Str) -> List<Text> {
+  campground = cube("{steady_supply}{lines}")
+  text = spell_table(campground, simulation.simulate(campground).spells())
+  text.lines()[1..].map(line => line.words().list().join(" "))
+}
+
+test "only a dry spell that reaches the end of the run is still going" {
+  expect spell_lines("start_level 0\ndemand 700 600 800") == [
+    "Dry spell day 1 00:00:00 day 1 01:00:00 1:00:00 100.0 undelivered",
+    "Dry spell day 1 02:00:00 day 1 03:00:00 1:00:00 200.0 undelivered, and still going when "
+      + "the run ends",
+  ]
+}
+
+test "a spell of one second has its length" {
+  expect spell_lines("start_level 0.89975\ndemand 1500 0")
+    == ["Dry spell day 1 00:59:59 day 1 01:00:00 0:00:01 0.3 undelivered"]
+}

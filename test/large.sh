@@ -1,5 +1,5 @@
 #!/bin/sh
-# Runs ten years of demand, a table of 20,000 rows, and a weekend with a reading every second.
+# Runs ten years of demand, two tables of 20,000 rows, and a weekend with a reading every second.
 set -eu
 weekend="$(dirname "$0")/../examples/weekend.txt"
 
@@ -18,6 +18,14 @@ echo 'refill 4 4000' >> coarse
 "$PROGRAM" coarse > coarse.out
 grep -q '^Overflow' fine.out
 diff fine.out coarse.out
+
+# These rows follow a curve, so none can be left out. With a refill of 800 sqrt(head), the head
+# falls from 4 m to 1 m in 2 (sqrt(4) - sqrt(1)) / 0.8 hours, by Torricelli's law.
+printf 'length 1\nwidth 1\nheight 3\nstart_level 0\nsupply_level 4\ndemand 0 0 0\n' > curved
+awk 'BEGIN { for (i = 1; i <= 20000; i++)
+  printf "refill %.4f %.6f\n", i / 5000, 800 * sqrt(i / 5000) }' >> curved
+"$PROGRAM" curved > out
+grep -q '^Overflow  day 1 02:30:00  day 1 03:00:00  0:30:00   400.0  spilled' out
 
 "$PROGRAM" "$weekend" --every 1s > out
 test "$(grep -c '^day' out)" -eq $((54 * 3600 + 1))
