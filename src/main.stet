@@ -65,7 +65,10 @@ fn print_report(campground: site.Site, run: simulation.Run, interval: Interval) 
 
   // The report ends with the run's own spells and totals, and then the verdict.
   claim before report.spell_table(_, spells) { simulation.are_all_spells(spells, run.legs) }
-  claim before report.totals_table(ledger) { ledger.adds_up(run.legs) }
+  claim before report.totals_table(ledger) {
+    balance.audit(campground, run) returned ledger and ledger.adds_up(run.legs)
+  }
+
   claim if succeeds {
     any report.spell_table(_, _) returned spells {
       any report.totals_table(_) returned totals {

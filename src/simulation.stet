@@ -11,7 +11,7 @@ pub data Spell {
   start: Real,
   end: Real,
   liters: Real,
-  first_leg: ProofOnly<Int>,
+  first_leg: ProofOnly<Int>,  // These two are positions in the run's legs.
   last_leg: ProofOnly<Int>,
 }
 
