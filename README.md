@@ -52,21 +52,42 @@ along each stretch. The balance may be off by a milliliter, plus a billionth of 
 come in or been delivered.
 
 ## What's proved, checked and tested
-**Proved,** for every run that finishes:
-- The simulated tank never holds less than nothing or more than its capacity, and each stretch
-  starts with the water that the one before it left.
-- A stretch is dry just when it starts with an empty tank and more demand than refill, and overflows
-  just when it starts with a full tank and more refill than demand.
-- A stretch has undelivered water only if the tank is empty, and spilled water only if it's full.
-  Neither amount is ever negative.
+**Proved,** for every run that finishes. Amounts are exact but for rounding in the 100th place.
+- **The stretches** cover the whole run with no gap or overlap, and each has its own hour's demand.
+  The first starts from `start_level`, and each other with the water that the one before it left.
+- **The tank** never holds less than nothing or more than its capacity.
+- **The refill table** keeps the rows that were read, adds none but the one for no head, and is read
+  along straight lines. A stretch that starts empty or full has the table's refill for that level.
+- **A stretch is dry** just when it starts empty with more demand than that refill. It then stays
+  empty, campers get just the refill, and the rest is undelivered. Otherwise they get all they want.
+- **A stretch overflows** just when it starts full with more refill than demand. It then stays full
+  and spills just the surplus. No other stretch spills.
+- **The spells** are in order, and every dry or overflowing stretch is in one. A spell has the
+  times and the liters of its stretches, holds no other kind, and is never split in two. Times are
+  rounded to the nearest second.
+- **The totals** of water delivered, spilled and undelivered are those of the run's stretches, and
+  the spells' liters add up to the last two. The storage is that at the run's start and end. Every
+  liter of demand is either delivered or undelivered.
+- **The verdict** is "The tank lasts" just when nothing went undelivered. It always is if the refill
+  of an empty tank keeps up with every hour's demand.
+- **The report** ends with those spells, those totals and that verdict, for the site that was read.
+- **A file is accepted** only if it has some demand, starts no higher than the rim, and has a table
+  that reaches the empty tank's head, with no repeated head or falling rate.
 
 **Checked on every run:** the volume balance, after each stretch. It's proved that the report is
-printed only after that check has passed, and that totals which pass are within the tolerance.
+printed only after that check has passed, that totals which pass are within the tolerance, and that
+the inflow in them is the sum of what was measured. The measuring itself is only tested.
 
-**Only tested:** that event times are right to within a second, the amounts of water, looking up each
-stretch's refill and demand, joining stretches into spells, reading the file and laying out the
-report. The tests compare the simulator with cases worked by hand, with a plain model that takes
-one-second steps, and, for extreme sites and near ties, with the same formulas written separately in
-Python with 250 digits.
+**Only tested:**
+- **How the level moves between the floor and the rim,** and the refill there. So it isn't proved
+  that the tank empties or fills when it should, which is what makes the events right to within a
+  second, or that none is missed. The tests compare the simulator with cases worked by hand, with
+  Torricelli's law, with a plain model that takes one-second steps, and, for extreme sites and near
+  ties, with the same formulas written separately in Python with 250 digits.
+- **That a good file gives a report:** that it's accepted, and that its run ends, doesn't panic and
+  passes the balance.
+- **Reading** the file's lines and numbers, and pointing out their mistakes.
+- **The history's readings, and writing the report as text,** which includes its clock times, its
+  numbers and the time in the verdict.
 
 Time and memory grow with the run's length: a century of demand took 51 seconds and 610 MB.
