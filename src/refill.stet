@@ -77,9 +77,14 @@ pub fn Table.rate_at(self, head: Real) -> Real {
   index = @rows.partition_point(row => row.head.is_below(head))
   higher = @rows[index]
   if index == 0 { return higher.rate }
-  lower = @rows[index - 1]
-  rise = higher.rate.sub(lower.rate).mul_div(head.sub(lower.head), higher.head.sub(lower.head))
   proof true_rate_between_rows(self, index, head.value())
+  interpolate(@rows[index - 1], higher, head)
+}
+
+fn interpolate(lower: Row, higher: Row, head: Real) -> Real {
+  claim result.value() == rate_on_line(lower, higher, head.value())
+
+  rise = higher.rate.sub(lower.rate).mul_div(head.sub(lower.head), higher.head.sub(lower.head))
   lower.rate.add(rise)
 }
 
