@@ -30,7 +30,7 @@
 - The supply may be below the rim. Water never flows back into it, and its refill then has to be 0
   at a head of 0.
 - Settings and refill rows may come in any order. A repeated setting or head is refused.
-- Lines end with LF or CR LF. A comment that has another kind of line break in it, such as a lone CR,
-  is refused, since it would hide what an editor shows as the next line.
+- Lines end with LF or CR LF. A comment that has another kind of line break in it, such as a lone
+  CR, is refused, since it would hide what an editor shows as the next line.
 - `--every` is a whole number of seconds. There's always a reading at the start and at the end. One
   that falls on a change in demand shows the new demand.

@@ -52,27 +52,28 @@ along each stretch. The balance may be off by a milliliter, plus a billionth of 
 come in or been delivered.
 
 ## What's proved, checked and tested
-**Proved,** for every run that finishes. Amounts are exact but for rounding in the 100th place.
+**Proved,** of the site as it was read, for every run that finishes. Amounts are exact but for
+rounding in the 100th place.
 - **The stretches** cover the whole run with no gap or overlap, and each has its own hour's demand.
   The first starts from `start_level`, and each other with the water that the one before it left.
 - **The tank** never holds less than nothing or more than its capacity.
-- **The refill table** keeps the rows that were read, adds none but the one for no head, and is read
+- **The refill table** keeps the rows that it's given, adds none but the one for no head, and is read
   along straight lines. A stretch that starts empty or full has the table's refill for that level.
 - **A stretch is dry** just when it starts empty with more demand than that refill. It then stays
   empty, campers get just the refill, and the rest is undelivered. Otherwise they get all they want.
 - **A stretch overflows** just when it starts full with more refill than demand. It then stays full
   and spills just the surplus. No other stretch spills.
 - **The spells** are in order, and every dry or overflowing stretch is in one. A spell has the
-  times and the liters of its stretches, holds no other kind, and is never split in two. Times are
-  rounded to the nearest second.
+  times and the liters of its stretches, holds no other kind, and takes in every neighbor of its
+  own kind. Times are rounded to the nearest second.
 - **The totals** of water delivered, spilled and undelivered are those of the run's stretches, and
   the spells' liters add up to the last two. The storage is that at the run's start and end. Every
   liter of demand is either delivered or undelivered.
 - **The verdict** is "The tank lasts" just when nothing went undelivered. It always is if the refill
   of an empty tank keeps up with every hour's demand.
 - **The report** ends with those spells, those totals and that verdict, for the site that was read.
-- **A file is accepted** only if it has some demand, starts no higher than the rim, and has a table
-  that reaches the empty tank's head, with no repeated head or falling rate.
+- **A site is accepted** only if it has some demand, starts no higher than the rim, and has a table
+  that reaches the empty tank's head and never gives less flow for more head.
 
 **Checked on every run:** the volume balance, after each stretch. It's proved that the report is
 printed only after that check has passed, that totals which pass are within the tolerance, and that
