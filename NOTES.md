@@ -1,12 +1,23 @@
 # Notes
 
 ## Open questions about the spec
+- **Should a table that starts above the tank's heads be refused?** A table that stops short of the
+  head over an empty tank is refused, since a guess there would decide whether the tank runs dry.
+  But below its first row the refill is guessed, with no warning, as a straight line to nothing at
+  no head, and that can decide it too. Take a 1 m cube with `start_level 0.1`, `supply_level 1.5`
+  and only `refill 3 1000`. It's said to last through four hours of 400 liters. If the supply needs
+  a meter of head to open a valve (`refill 1 0`), it's dry after 35 minutes. The alternative is to
+  require a row at or below the lowest head that the tank can have.
+- **Should the file say how many hours it has?** The run ends after the last number of demand, so a
+  list that's cut short or shifted can't be told from a whole one. The example is said to last if
+  it's cut off after Friday, or if its thousands are written as `1 600`, which is two hours. An empty
+  cell in a pasted row moves every later hour up by one. An `hours` setting would catch these, but
+  not `1.600`, which is 1.6 liters.
+- **Does the supply's own level move?** It's taken as fixed, like a spring or a lake. If it's really
+  drawn down, the report is too hopeful: half a meter lower, the example runs dry 53 minutes sooner.
 - **Which shapes of tank?** The spec says only "dimensions". A tank here has upright walls, and is
-  round or rectangular. A cylinder on its side isn't supported.
-- **Does the supply's own level move?** It's taken as fixed, like a spring or a lake.
-- **What if the refill table doesn't cover every head?** Below its first row, the refill falls in a
-  straight line to nothing at no head. A table that stops short of the head over an empty tank is
-  refused, since a guess there would decide whether the tank runs dry.
+  round or rectangular. A cylinder on its side isn't supported, and a `diameter` with a `length` is
+  refused.
 
 ## Rules that must always hold
 1. I'm told of every dry spell and overflow, and its start and end are right to within one second,
