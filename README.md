@@ -52,8 +52,12 @@ along each stretch. The balance may be off by a milliliter, plus a billionth of 
 come in or been delivered.
 
 ## What's proved, checked and tested
-**Proved,** of the site as it was read, for every run that finishes. Amounts are exact but for
-rounding in the 100th place.
+What happens while the tank is empty or full is proved, and so is adding it all up. **When it becomes
+empty or full is only tested.** The times of the spells, the liters lost and the verdict all rest on
+that.
+
+**Proved,** of the site as it was read, for every run that finishes, and but for rounding in the
+100th place:
 - **The stretches** cover the whole run with no gap or overlap, and each has its own hour's demand.
   The first starts from `start_level`, and each other with the water that the one before it left.
 - **The tank** never holds less than nothing or more than its capacity.
@@ -65,13 +69,13 @@ rounding in the 100th place.
   and spills just the surplus. No other stretch spills.
 - **The spells** are in order, and every dry or overflowing stretch is in one. A spell has the
   times and the liters of its stretches, holds no other kind, and takes in every neighbor of its
-  own kind. Times are rounded to the nearest second.
+  own kind.
 - **The totals** of water delivered, spilled and undelivered are those of the run's stretches, and
   the spells' liters add up to the last two. The storage is that at the run's start and end. Every
   liter of demand is either delivered or undelivered.
-- **The verdict** is "The tank lasts" just when nothing went undelivered. It always is if the refill
-  of an empty tank keeps up with every hour's demand.
-- **The report** ends with those spells, those totals and that verdict, for the site that was read.
+- **The verdict** is "The tank lasts" just when no stretch left water undelivered. It always is if
+  the refill of an empty tank keeps up with every hour's demand.
+- **The report** ends with tables made from those spells and totals, and then that verdict.
 - **A site is accepted** only if it has some demand, starts no higher than the rim, and has a table
   that reaches the empty tank's head and never gives less flow for more head.
 
@@ -88,7 +92,7 @@ the inflow in them is the sum of what was measured. The measuring itself is only
 - **That a good file gives a report:** that it's accepted, and that its run ends, doesn't panic and
   passes the balance.
 - **Reading** the file's lines and numbers, and pointing out their mistakes.
-- **The history's readings, and writing the report as text,** which includes its clock times, its
-  numbers and the time in the verdict.
+- **The history's readings, and writing the report as text:** that each spell gets its line, that
+  every time is shown to the nearest second, and that the numbers are the right ones.
 
 Time and memory grow with the run's length: a century of demand took 51 seconds and 610 MB.
