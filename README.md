@@ -23,7 +23,7 @@ Part of the first report:
     The tank doesn't last: it first runs dry on day 2 18:50:20.
 
 It exits with 0 after a report, whether or not the tank lasts, 1 if the volume balance fails, 2 for
-bad input, and 3 if the output couldn't be written.
+bad input, and 3 if the report couldn't be written.
 
 ## The file
 Name a file like this one, or `-` for standard input. Lengths are in meters, and levels are measured
@@ -95,4 +95,6 @@ the inflow in them is the sum of what was measured. The measuring itself is only
 - **The history's readings, and writing the report as text:** that each spell gets its line, that
   every time is shown to the nearest second, and that the numbers are the right ones.
 
-Time and memory grow with the run's length: a century of demand took 51 seconds and 610 MB.
+Time and memory grow with the run's length times the rows of the refill table. A weekend with 20,000
+rows took 2 seconds. A year took under a second with 3 rows, 6 seconds with 300, and 51 seconds and
+590 MB with 3,000. A century with 3 rows took about as much as that.
