@@ -15,7 +15,7 @@ test "the totals of a run with a dry spell and an overflow" {
 
 test "the inflow is measured closely, however quickly the level settles" {
   rate = each(1, 700, 5000, 40_000, 999_999_999)
-  site = cube("supply_level 0.9\nrefill 1 {rate}\nstart_level 0\ndemand 0 {rate / 2} 0")
+  site = cube("supply_level 0.9\nrefill 0 0\nrefill 1 {rate}\nstart_level 0\ndemand 0 {rate / 2} 0")
   expect audit(site, simulate(site)).drift().to_fixed(8) == "0.00000000"
 }
 

@@ -27,6 +27,9 @@ fn random_case(seed: u32) -> Case {
     rows.push((F64(head) / 10.0, F64(rate)))
   }
 
+  lowest_head = F64(max(supply_level - height, 0)) / 10.0
+  if rows[0].0 > lowest_head { rows.insert(0, (0.0, 0.0)) }
+
   Case {
     side: F64(rng.between(1, 2)) / 2.0,
     height: F64(height) / 10.0,
@@ -49,14 +52,12 @@ fn Case.liters_per_meter(self) -> F64 { @side * @side * 1000.0 }
 fn Case.refill(self, volume: F64) -> F64 {
   head = @supply_level - (volume / @liters_per_meter()).clamp(0.0, @height)
   if head <= 0.0 { return 0.0 }
-  var last_head = 0.0, last_rate = 0.0
-  for (row_head, rate) in @rows {
+  for at in 1..@rows.size {
+    (last_head, last_rate) = @rows[at - 1]
+    (row_head, rate) = @rows[at]
     if head <= row_head {
       return last_rate + (rate - last_rate) * (head - last_head) / (row_head - last_head)
     }
-
-    last_head = row_head
-    last_rate = rate
   }
 
   panic("the rows cover every head")

@@ -3,7 +3,7 @@ import ./real { literal, whole }
 fn row(head: Int, rate: Int) -> Row { Row { head: whole(head), rate: whole(rate) } }
 
 test "the rate follows straight lines through the rows, whatever their order" {
-  rates = Table([row(4, 500), row(1, 200)])
+  rates = Table([row(4, 500), row(0, 0), row(1, 200)])
   expect rates.rate_at(whole(4)) == whole(500)
   expect rates.rate_at(literal("1.3")) == whole(230)
   expect rates.rate_at(whole(1)) == whole(200)

@@ -49,10 +49,13 @@ test "a spell is found a moment before or after a change in demand" {
 
 test "a level that approaches the floor or the rim forever has no spell" {
   // The rates at the floor and the rim are 0.33 and 0.11, and neither is exact as a float.
-  expect spells_of("supply_level 1.5\nrefill 5 1.1\nstart_level 0\ndemand 0.33") == ""
-  expect spells_of("supply_level 1.5\nrefill 5 1.1\nstart_level 1\ndemand 0.11") == ""
+  slow = "supply_level 1.5\nrefill 0 0\nrefill 5 1.1\n"
+  expect spells_of("{slow}start_level 0\ndemand 0.33") == ""
+  expect spells_of("{slow}start_level 1\ndemand 0.11") == ""
+
+  fast = "supply_level 2\nrefill 0 0\nrefill 2 1000000\n"
   demand = each(" 1000000", " 500000").repeat(20)
-  expect spells_of("supply_level 2\nrefill 2 1000000\nstart_level 0.5\ndemand{demand}") == ""
+  expect spells_of("{fast}start_level 0.5\ndemand{demand}") == ""
 }
 
 test "a level that only just creeps to the floor or the rim is timed" {
@@ -63,7 +66,7 @@ test "a level that only just creeps to the floor or the rim is timed" {
 }
 
 test "a huge tank that's drawn down to a drop runs dry when the drop is gone" {
-  text = "length 1000\nwidth 100\nheight 9\nstart_level 9\nsupply_level 0\nrefill 1 1\n"
+  text = "length 1000\nwidth 100\nheight 9\nstart_level 9\nsupply_level 0\nrefill 0 0\nrefill 1 1\n"
     + "demand 899999999.999999999999 0.000000000003"
   [spell] = simulate(site.parse(text)).spells() else panic("there's one spell")
   expect seconds(spell.start) == "4800"

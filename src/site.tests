@@ -138,7 +138,10 @@ test "every number is read exactly, whatever the order of the lines" (seed: u32)
     start_level: start.1,
     supply_level: supply.1,
     start_hour: 0,
-    refill: refill.Table([refill.Row { head: head.1, rate: rate.1 }]),
+    refill: refill.Table([
+      refill.Row { head: whole(0), rate: whole(0) },
+      refill.Row { head: head.1, rate: rate.1 },
+    ]),
     demand,
   }
 }

@@ -21,7 +21,7 @@ test "the refill slows as the level rises" {
 }
 
 test "a leg ends at a row of the table, and the next goes on from there" {
-  supply = "supply_level 2\nrefill 1.5 400\nrefill 2 400\n"
+  supply = "supply_level 2\nrefill 0 0\nrefill 1.5 400\nrefill 2 400\n"
   expect first_leg(supply, 400, "0").end_volume == whole(500)
   expect first_leg(supply, 600, "900").end_volume == whole(500)
   expect first_leg(supply, 500, "900").decay == whole(0)
@@ -42,7 +42,7 @@ test "a level that only approaches the floor uses all the time" (volume: u8) {
 }
 
 test "the level stops at a supply that's below the rim, and never drains into it" {
-  supply = "supply_level 0.5\nrefill 1 1000\n"
+  supply = "supply_level 0.5\nrefill 0 0\nrefill 1 1000\n"
   expect first_leg(supply, 0, "0", hours: 100).end_volume.to_fixed(6) == "500.000000"
   expect first_leg(supply, 800, "0").end_volume == whole(800)
 }
@@ -58,7 +58,7 @@ test "the refill at any volume is the table's for that level" (steps: List<(u8, 
 
   campground = site.parse(
     "diameter 0.7\nheight 1\nstart_level 0\ndemand 0\nsupply_level {F64(head) / 10.0}\n"
-      + "refill 5 {rate}\n{rows}"
+      + "refill 0 0\nrefill 5 {rate}\n{rows}"
   )
 
   level = whole(at).div_int(255)
@@ -73,7 +73,7 @@ test "the closest rows are still apart in the smallest tank" {
   speck = site.parse(
     "diameter 0.000000000001\nheight 0.000000000003\nstart_level 0\ndemand 0\n"
       + "supply_level 0.000000000003\nrefill 0.000000000001 1\nrefill 0.000000000002 5\n"
-      + "refill 0.000000000003 6"
+      + "refill 0.000000000003 6\nrefill 0 0"
   )
 
   expect Tank(speck).points.map(point => point.refill) == [6, 5, 1, 0].map(rate => whole(rate))
@@ -88,7 +88,7 @@ test "the shortest dry spell or overflow still loses something" {
 
 test "a level that only rounding carries to the floor uses all the time" {
   // The decay is a third, which is rounded down, so the formula overshoots in the last places.
-  supply = "supply_level 3\nrefill 3 1000\n"
+  supply = "supply_level 3\nrefill 0 0\nrefill 3 1000\n"
   leg = first_leg(supply, 600, "1000", hours: 5000)
   expect leg.state == :normal and leg.hours == whole(5000) and leg.end_volume == whole(0)
 }

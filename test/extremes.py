@@ -23,15 +23,17 @@ def pi():
 
 
 def refill(rows, head):
-    for (low_head, low_rate), (high_head, high_rate) in zip([(ZERO, ZERO)] + rows, rows):
-        if low_head < head <= high_head:
+    if head < 0:
+        return ZERO
+    for (low_head, low_rate), (high_head, high_rate) in zip(rows, rows[1:]):
+        if low_head <= head <= high_head:
             return low_rate + (high_rate - low_rate) * (head - low_head) / (high_head - low_head)
-    return ZERO
+    raise AssertionError(f"the rows don't cover a head of {head}")
 
 
 def true_run(area, height, level, supply, rows, demands):
     """Returns the spells and each hour's level. A spell is [name, start, end, liters], in hours."""
-    corners = {ZERO, height} | {supply - head for head in [ZERO] + [head for head, _ in rows]}
+    corners = {ZERO, height} | {supply - head for head, _ in rows}
     spells, levels = [], [level]
     for hour, demand in enumerate(demands):
         now, end = Decimal(hour), Decimal(hour + 1)
@@ -78,6 +80,8 @@ def random_site(rng):
     supply = allowed(height * rng.choice([1, 2, Decimal("0.7"), Decimal("1.3")]))
     heads = sorted({max(supply, TINY)} | {around(height_size) for _ in range(rng.randint(0, 4))})
     rows = list(zip(heads, sorted(around(rate_size) for _ in heads)))
+    if heads[0] > max(supply - height, ZERO):
+        rows.insert(0, (ZERO, ZERO))
     rates = [refill(rows, supply), refill(rows, supply - height), ZERO, around(rate_size)]
     demands = []
     for _ in range(5):

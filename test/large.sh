@@ -9,11 +9,11 @@ awk '{ print } /^demand/ { demand = demand $0 "\n" }
 "$PROGRAM" decade --every 24h > out
 test "$(grep -c '^Dry spell' out)" -ge 3246
 
-# These rows lie on the line from no flow at no head, so one row has to give the same events.
+# These rows lie on the line from no flow at no head, so two rows have to give the same events.
 printf 'diameter 1\nheight 2\nstart_level 0\nsupply_level 2.5\ndemand 0 0 9000 0\n' > fine
 cp fine coarse
 awk 'BEGIN { for (i = 1; i <= 20000; i++) printf "refill %.4f %.1f\n", i / 5000, i / 5 }' >> fine
-echo 'refill 4 4000' >> coarse
+printf 'refill 0 0\nrefill 4 4000\n' >> coarse
 "$PROGRAM" fine > fine.out
 "$PROGRAM" coarse > coarse.out
 grep -q '^Overflow' fine.out
