@@ -39,9 +39,12 @@ up from the tank's floor.
     demand 100 250 900  # the liters wanted in each hour, drawn at a steady rate
     demand 1600 700     # further lines add further hours, and the run ends after the last
 
-The refill follows straight lines between the rows, and from the lowest row down to nothing at no
-head. The rows have to reach a head of `supply_level`, and more head can't give less flow. A number
-has up to 9 digits before the point and 12 after it.
+The refill follows straight lines between the rows, and more head can't give less flow. The rows
+have to cover every head that the tank can have: up to `supply_level`, and down to `supply_level`
+less `height`, or to 0 if the supply is at or below the rim. For a straight line from your lowest
+row down to nothing, add `refill 0 0`.
+
+A number has up to 9 digits before the point and 12 after it.
 
 ## How it works
 Between two rows of the table and two changes in demand, the level follows an exponential curve. The
@@ -61,8 +64,8 @@ that.
 - **The stretches** cover the whole run with no gap or overlap, and each has its own hour's demand.
   The first starts from `start_level`, and each other with the water that the one before it left.
 - **The tank** never holds less than nothing or more than its capacity.
-- **The refill table** keeps the rows that it's given, adds none but the one for no head, and is read
-  along straight lines. A stretch that starts empty or full has the table's refill for that level.
+- **The refill table** keeps the rows that it's given, adds none, and is read along straight lines.
+  A stretch that starts empty or full has the table's refill for that level.
 - **A stretch is dry** just when it starts empty with more demand than that refill. It then stays
   empty, campers get just the refill, and the rest is undelivered. Otherwise they get all they want.
 - **A stretch overflows** just when it starts full with more refill than demand. It then stays full
@@ -77,11 +80,14 @@ that.
   the refill of an empty tank keeps up with every hour's demand.
 - **The report** ends with tables made from those spells and totals, and then that verdict.
 - **A site is accepted** only if it has some demand, starts no higher than the rim, and has a table
-  that reaches the empty tank's head and never gives less flow for more head.
+  that never gives less flow for more head. At every level from the floor up to the rim or the
+  supply's surface, whichever is lower, the head is on one of its rows or between two.
 
 **Checked on every run:** the volume balance, after each stretch. It's proved that the report is
 printed only after that check has passed, that totals which pass are within the tolerance, and that
-the inflow in them is the sum of what was measured. The measuring itself is only tested.
+the inflow in them is the sum of what was measured. The measuring itself is only tested. Each reading
+of the refill table is also checked, and stops the program if its head is 0 or more and outside the
+rows.
 
 **Only tested:**
 - **How the level moves between the floor and the rim,** and the refill there. So it isn't proved

@@ -5,7 +5,6 @@ import ./real { Real }
 pub data Row { head: Real, rate: Real } where head.sign() >= 0, rate.sign() >= 0
 
 pub type Table { pub readonly rows: List<Row> } where rows.size > 0
-  claim @rows[0].head.value() == 0
   claim is_in_order(@rows)
 
 // Each row has more head than those before it, and no less flow.
@@ -19,7 +18,7 @@ spec fn is_in_order(rows: [Row]) -> Bool {
 }
 
 // The rate on the straight line between the rows on either side of a head, rounded down in the
-// last place. Nothing flows at a negative head.
+// last place. Nothing flows at a negative head, and no other below the first row is ever read.
 pub spec fn Table.true_rate(self, head: Int) -> Int {
   opaque
   above =
@@ -36,22 +35,26 @@ spec fn rate_on_line(lower: Row, higher: Row, head: Int) -> Int {
   lower.rate.value() + rise * (head - lower.head.value()) / run
 }
 
+// The head is on a row, or between two.
+pub spec fn Table.covers(self, head: Int) -> Bool {
+  (any row in @rows { row.head.value() <= head }) and any row in @rows { head <= row.head.value() }
+}
+
 pub type TableError = repeated_head(Real) | falling_rate(Row, Row)
 
-// Takes rows in any order. Unless one says otherwise, nothing flows at a head of zero.
+// Takes rows in any order.
 pub fn Table.new(take rows: List<Row>) -> Table {
-  // No row is lost, and none is made up but the one for no head.
+  require rows.size > 0
+
+  // No row is lost, and none is made up.
   claim if succeeds {
     every row in old rows { result.rows.has(row) }
   }
 
   claim if succeeds {
-    every row in result.rows {
-      (old rows).has(row) or row.head.is_zero() and row.rate.is_zero()
-    }
+    every row in result.rows { (old rows).has(row) }
   }
 
-  if not rows.any(row => row.head.is_zero()) { rows.push(Row { head: real.zero, rate: real.zero }) }
   rows.sort_with((a, b) => a.head.is_below(b.head))
   for index in 1..rows.size {
     invariant is_in_order(rows[..index])
@@ -66,11 +69,13 @@ pub fn Table.new(take rows: List<Row>) -> Table {
   Table { rows }
 }
 
+pub fn Table.lowest_head(self) -> Real { @rows[0].head }
 pub fn Table.highest_head(self) -> Real { @rows[@rows.size - 1].head }
 
 // Follows a straight line between rows. Water never flows back into the supply.
 pub fn Table.rate_at(self, head: Real) -> Real {
   require not @highest_head().is_below(head)
+  require head.sign() < 0 or not head.is_below(@lowest_head())
   claim result.value() == @true_rate(head.value())
 
   if head.sign() < 0 { return real.zero }

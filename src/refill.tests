@@ -16,6 +16,12 @@ test "a row for no head is kept" {
   expect Table([row(0, 70), row(2, 90)]).rate_at(whole(0)) == whole(70)
 }
 
+test "no row is made up below the lowest" {
+  rates = Table([row(2, 90), row(1, 70)])
+  expect rates.rows == [row(1, 70), row(2, 90)]
+  expect rates.rate_at(whole(1)) == whole(70)
+}
+
 test "a table that contradicts itself is refused" {
   expect Table([row(1, 5), row(2, 6), row(1, 5)]) fails :repeated_head(_)
   expect Table([row(2, 5), row(1, 6)]) fails :falling_rate(_, _)
@@ -23,8 +29,11 @@ test "a table that contradicts itself is refused" {
 
 type Small = Int where 0 <= it <= 3  // With so few, heads and rates often tie.
 
-test "a table is refused only for a repeated head or a falling rate" (pairs: List<(Small, Small)>) {
-  given = pairs.first_items(4)
+test "a table is refused only for a repeated head or a falling rate" (
+  first: (Small, Small),
+  others: List<(Small, Small)>,
+) {
+  given = [first] + others.first_items(3)
   var is_sound = true
   for a, (head, rate) in given {
     for b, (other_head, other_rate) in given {

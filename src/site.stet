@@ -109,11 +109,21 @@ spec fn Site.makes_sense(self) -> Bool {
   @demand.size > 0
     and @start_level.value() <= @height.value()
     and (any row in @refill.rows { row.head.value() >= @supply_level.value() })
+    and (any row in @refill.rows {
+      row.head.value() <= max(@supply_level.value() - @height.value(), 0)
+    })
     and (@supply_level.value() >= @height.value() or @refill.true_rate(0) == 0)
 }
 
 pub fn parse(text: Str) -> Site {
   claim if succeeds { result.makes_sense() }
+
+  // At no level that the supply reaches does the refill have to be guessed.
+  claim if succeeds {
+    every level in 0..=min(result.height.value(), result.supply_level.value()) {
+      result.refill.covers(result.supply_level.value() - level)
+    }
+  }
 
   var draft = Draft {}
   for index, line in text.trim_prefix("\u{feff}").lines() {
@@ -212,6 +222,10 @@ fn Draft.refill_table(self) -> refill.Table {
 }
 
 fn Draft.finish(self) -> Site {
+  claim if succeeds {
+    every row in result.refill.rows { @rows.has(row) }
+  }
+
   site = Site {
     footprint: @footprint(),
     height: @required(:height),
@@ -235,6 +249,12 @@ fn Site.contradiction(self) -> Text? {
   if @refill.highest_head().is_below(@supply_level) {
     return "refill needs a row for a head of {@supply_level} m or more, "
       + "which is the head when the tank is empty"
+  }
+
+  lowest_head = @supply_level.sub(@height).at_least(real.zero)
+  if lowest_head.is_below(@refill.lowest_head()) {
+    return "refill needs another row, for a head of {lowest_head} m or less, "
+      + "which is the lowest head that the tank can have"
   }
 
   // Otherwise the refill would jump to nothing as the level passed the supply's.

@@ -76,6 +76,34 @@ test "the settings have to agree" {
     == "0: refill must be 0 at a head of 0 m, since supply_level is below the tank's rim"
 }
 
+fn needs_row_at(head: Str) -> Text {
+  "0: refill needs another row, for a head of {head} m or less, which is the lowest head that the "
+    + "tank can have"
+}
+
+test "the table has to reach down to the head over the rim, even if the level stays low" {
+  expect mistake_with("refill 1 ", "refill {each("0", "0.999999999999", "1")} ") == "none"
+  expect mistake_with("refill 1 ", "refill 1.000000000001 ") == needs_row_at("1")
+  expect mistake_with("height 2", "height 2.000000000001") == needs_row_at("0.999999999999")
+}
+
+test "a supply at or below the rim needs a row for no head" {
+  supply = "supply_level {each("2", "1.9", "0")}"
+  expect mistake_with("supply_level 3", "{supply}\nrefill 0.000000000001 0") == needs_row_at("0")
+  expect mistake_with("supply_level 3", "{supply}\nrefill 0 0") == "none"
+}
+
+test "any other mistake is pointed out before a table that starts too high" {
+  short = sample.replace("refill 1 200", "")
+  expect mistake_in(short) == needs_row_at("1")
+  expect mistake_in(short.replace("demand", "#")) == "0: demand is missing"
+  expect mistake_in("{short}\nstart_hour 24") == "0: start_hour must be a whole number from 0 to 23"
+  expect mistake_in(short.replace("start_level 0.5", "start_level 3"))
+    == "0: start_level is above the tank's height"
+  expect mistake_in(short.replace("refill 3", "refill 2.9"))
+    == "0: refill needs a row for a head of 3 m or more, which is the head when the tank is empty"
+}
+
 test "a run starts at midnight, unless the file gives another hour" {
   expect parse(sample).start_hour == 0
   expect parse("{sample}\nstart_hour 23").start_hour == 23
