@@ -36,6 +36,7 @@ up from the tank's floor.
     start_hour 12       # the time of day at the start; midnight if it's left out
     refill 1 290        # a head, and the liters an hour that flow in at it
     refill 3 500
+    hours 5             # optional; the demand has to have just this many numbers
     demand 100 250 900  # the liters wanted in each hour, drawn at a steady rate
     demand 1600 700     # further lines add further hours, and the run ends after the last
 
@@ -43,6 +44,10 @@ The refill follows straight lines between the rows, and more head can't give les
 have to cover every head that the tank can have: up to `supply_level`, and down to `supply_level`
 less `height`, or to 0 if the supply is at or below the rim. For a straight line from your lowest
 row down to nothing, add `refill 0 0`.
+
+Give `hours`, and put it above the demand, where it won't be cut off along with it. **Without
+`hours`, a list that's cut short or shifted can't be noticed,** and the tank may then be said to last
+when it doesn't. For example, `1 600` reads as two hours.
 
 A number has up to 9 digits before the point and 12 after it.
 
@@ -82,6 +87,8 @@ that.
 - **A site is accepted** only if it has some demand, starts no higher than the rim, and has a table
   that never gives less flow for more head. At every level from the floor up to the rim or the
   supply's surface, whichever is lower, the head is on one of its rows or between two.
+- **If `hours` was read,** the site is accepted only with that many numbers of demand, and has just
+  the numbers that were read.
 
 **Checked on every run:** the volume balance, after each stretch. It's proved that the report is
 printed only after that check has passed, that totals which pass are within the tolerance, and that

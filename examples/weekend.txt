@@ -12,7 +12,8 @@ refill 1  290
 refill 2  410
 refill 3  500
 
-# Liters wanted in each hour
+# How many hours there are, then the liters wanted in each
+hours 54
 demand  100  100  150  250  400  600  800  900  700  500  250  100   # Friday, from noon
 demand   40   20   20   20   40  150  600 1300 1600 1200  700  500   # Saturday morning
 demand  600  500  400  450  700 1200 1600 1500 1100  700  350  120   # Saturday, from noon

@@ -19,6 +19,7 @@ import ./site
 //   supply_level METERS   the level of the supply's water surface
 //   start_hour HOUR       the time of day that the run starts at (default 0)
 //   refill HEAD RATE      meters and liters an hour, on a line for each row of the table
+//   hours COUNT           optional; the file is refused unless demand has this many numbers
 //   demand LITERS...      a number for each hour, on as many lines as you like
 data Options {
   file: cli.FileOrDash,

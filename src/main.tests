@@ -104,6 +104,7 @@ test "bad input is explained" with scenarios {
     expect run_command("-", input: "\nheight 0") == refusal("-, line 2: height can't be 0")
     expect run_command("-", input: "diameter 1") == refusal("-: height is missing")
     expect run_command("--help").stdout.contains("refill HEAD RATE")
+    expect run_command("--help").stdout.contains("hours COUNT")
   })
 }
 
@@ -184,6 +185,46 @@ test "a row at exactly the lowest head is enough" with scenarios {
   with_tool(() => {
     expect run_low_cube("supply_level 1.5\nrefill 0.5 100\nrefill 1.5 300\n{four_hours}")
       == CommandResult { stdout: expected }
+  })
+}
+
+const flat_supply = "supply_level 1.5\nrefill 0.5 300\nrefill 1.5 300\n"
+
+test "hours that match the demand leave the report as it is" with scenarios {
+  expected = """
+    Time            Level m  Stored L  Refill L/h  Demand L/h
+    day 1 00:00:00    0.100     100.0       300.0       100.0  |##                  |
+    day 1 01:00:00    0.300     300.0       300.0       100.0  |######              |
+    day 1 02:00:00    0.500     500.0       300.0      1600.0  |##########          |
+    day 1 03:00:00    0.000       0.0       300.0      1600.0  |                    | dry
+
+    Event      Starts          Ends              Lasts  Liters
+    Dry spell  day 1 02:23:05  day 1 03:00:00  0:36:55   800.0  undelivered, and still going when the run ends
+
+    Totals               Liters
+    Stored at the start   100.0
+    Flowed in             900.0
+    Delivered            1000.0
+    Spilled                 0.0
+    Stored at the end       0.0
+    Undelivered           800.0
+    The volume balance holds: it's off by 0.000000 L, and 0.001002 L is allowed.
+
+    The tank doesn't last: it first runs dry on day 1 02:23:05.
+
+    """
+  with_tool(() => {
+    expect run_low_cube("{flat_supply}demand 100 100\n{each("hours 3\n", "")}demand 1600\n")
+      == CommandResult { stdout: expected }
+  })
+}
+
+test "demand that's shifted or cut short gives no report" with scenarios {
+  with_tool(() => {
+    expect run_low_cube("{flat_supply}hours 12\ndemand 0 0 0 0 0 100 100 1 600 100 0 0 0\n")
+      == refusal("-: hours is 12, but demand has 13 numbers")
+    expect run_low_cube("{flat_supply}hours 48\n{four_hours}")
+      == refusal("-: hours is 48, but demand has 4 numbers")
   })
 }
 

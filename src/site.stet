@@ -90,6 +90,7 @@ table Setting  | may_be_zero: Bool {
   start_level  | true
   supply_level | true
   start_hour   | true
+  hours        | false
 }
 
 // What the file's lines have said so far.
@@ -208,6 +209,28 @@ fn Draft.start_hour(self) -> HourOfDay {
   fail Mistake { message: "start_hour must be a whole number from 0 to 23" }
 }
 
+// If the file says how many hours it has, its demand has just that many numbers.
+spec fn Draft.hours_match(self, demand: [Real]) -> Bool {
+  hours = @settings.get(:hours) else return true
+  hours.value() == demand.size * real.one.value()
+}
+
+fn Draft.check_hours(self) {
+  claim succeeds == @hours_match(@demand)
+
+  given = @settings.get(:hours) else return
+  hours = given.round()
+  proof real.whole(hours).equals_by_value(given)
+  if real.whole(hours) != given {
+    fail Mistake { message: "hours must be a whole number, and at least 1" }
+  }
+
+  if hours != @demand.size {
+    numbers = if @demand.size == 1 { "number" } else { "numbers" }
+    fail Mistake { message: "hours is {hours}, but demand has {@demand.size} {numbers}" }
+  }
+}
+
 fn Draft.refill_table(self) -> refill.Table {
   if @rows.is_empty() { fail Mistake { message: "refill is missing" } }
   refill.Table(@rows) catch e {
@@ -222,6 +245,8 @@ fn Draft.refill_table(self) -> refill.Table {
 }
 
 fn Draft.finish(self) -> Site {
+  // The site has the demand and the rows that were read, and nothing is added to make them fit.
+  claim if succeeds { result.demand == @demand and @hours_match(result.demand) }
   claim if succeeds {
     every row in result.refill.rows { @rows.has(row) }
   }
@@ -236,6 +261,7 @@ fn Draft.finish(self) -> Site {
     demand: @demand,
   }
 
+  @check_hours()
   if site.contradiction() is some(message) { fail Mistake { message } }
   site
 }

@@ -111,6 +111,33 @@ test "a run starts at midnight, unless the file gives another hour" {
     == "0: start_hour must be a whole number from 0 to 23"
 }
 
+test "hours may be on any line, and changes nothing if it's right" {
+  var lines = sample.lines().map(line => Text(line))
+  lines.insert(each(0..=lines.size), "hours {each("3", "3.0")}")
+  expect parse(lines.join("\n")) == parse(sample)
+}
+
+test "hours is a whole number, and at least 1" {
+  expect mistake_in("{sample}\nhours {each("0.4", "2.5", "2.999999999999", "3.000000000001")}")
+    == "0: hours must be a whole number, and at least 1"
+  expect mistake_in("{sample}\nhours 0") == "12: hours can't be 0"
+  expect mistake_in("{sample}\nhours 3 h") == "12: hours needs one number, with no unit"
+  expect mistake_in("{sample}\nhours -3").starts_with("12: expected a number")
+  expect mistake_with("demand 10 20.5", "hours 1") == "none"
+}
+
+test "demand with more or fewer numbers than hours is refused with both counts" {
+  hours = each(1, 2, 4, 6, 999_999_999)
+  expect mistake_in("{sample}\nhours {hours}") == "0: hours is {hours}, but demand has 3 numbers"
+  expect mistake_with("demand 10 20.5", "hours 3") == "0: hours is 3, but demand has 1 number"
+  expect mistake_in("hours 3\n{sample.replace("demand", "#")}")
+    == "0: hours is 3, but demand has 0 numbers"
+}
+
+test "a point is always a decimal point" {
+  expect parse("{sample} 1.600\nhours 4").demand[3] == literal("1.6")
+}
+
 test "a comment can't hide what an editor shows as the next line" {
   line_break = each("\r", "\u{b}", "\u{c}", "\u{85}", "\u{2028}", "\u{2029}")
   expect mistake_with("20.5\n", "20.5  # Friday{line_break}demand 9000\n")

@@ -4,7 +4,7 @@ set -eu
 weekend="$(dirname "$0")/../examples/weekend.txt"
 
 # The weekend has 54 hours and two dry spells, and so has each repeat of it.
-awk '{ print } /^demand/ { demand = demand $0 "\n" }
+awk '/^hours/ { $2 *= 1623 } { print } /^demand/ { demand = demand $0 "\n" }
   END { for (i = 1; i < 1623; i++) printf "%s", demand }' "$weekend" > decade
 "$PROGRAM" decade --every 24h > out
 test "$(grep -c '^Dry spell' out)" -ge 3246

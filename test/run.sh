@@ -25,6 +25,14 @@ expect_text out 'Dry spell  day 2 18:50:20  day 2 22:00:00  3:09:40  1977.1  und
 expect_text out 'Dry spell  day 3 09:41:56  day 3 11:00:00  1:18:04   671.0  undelivered'
 expect_text out "The tank doesn't last"
 
+# The example says how many hours it has, so it isn't said to last when its demand is damaged.
+sed '/# Friday/q' "$weekend" > friday
+expect_exit 2 "$PROGRAM" friday
+expect_text err 'hours is 54, but demand has 12 numbers'
+sed 's/ 1600/ 1 600/' "$weekend" > shifted
+expect_exit 2 "$PROGRAM" shifted
+expect_text err 'hours is 54, but demand has 56 numbers'
+
 expect_exit 2 "$PROGRAM" missing
 expect_text err 'no such file or folder'
 
