@@ -49,7 +49,14 @@ Give `hours`, and put it above the demand, where it won't be cut off along with 
 `hours`, a list that's cut short or shifted can't be noticed,** and the tank may then be said to last
 when it doesn't. For example, `1 600` reads as two hours.
 
-A number has up to 9 digits before the point and 12 after it.
+## Limits
+- **The supply's level is fixed,** like a spring or a lake. For a supply that gets drawn down, the
+  report is too hopeful: half a meter lower, the example runs dry 53 minutes sooner.
+- **A tank has upright walls,** and is round or rectangular. A cylinder on its side isn't supported.
+- **A point is always a decimal point,** so `1.600` is 1.6 liters, and `hours` can't catch that.
+  Write `1600`. A number has up to 9 digits before the point and 12 after it.
+- **`hours` only counts the numbers.** It can't notice one that's lost and another that's added, or a
+  file that's cut off inside its last number.
 
 ## How it works
 Between two rows of the table and two changes in demand, the level follows an exponential curve. The
