@@ -51,7 +51,8 @@ when it doesn't. For example, `1 600` reads as two hours.
 
 ## Limits
 - **The supply's level is fixed,** like a spring or a lake. For a supply that gets drawn down, the
-  report is too hopeful: half a meter lower, the example runs dry 53 minutes sooner.
+  report is too hopeful. With its supply half a meter lower, and `refill 0 0` to cover the lower
+  heads, the example runs dry 53 minutes sooner.
 - **A tank has upright walls,** and is round or rectangular. A cylinder on its side isn't supported.
 - **A point is always a decimal point,** so `1.600` is 1.6 liters, and `hours` can't catch that.
   Write `1600`. A number has up to 9 digits before the point and 12 after it.
@@ -99,9 +100,8 @@ that.
 
 **Checked on every run:** the volume balance, after each stretch. It's proved that the report is
 printed only after that check has passed, that totals which pass are within the tolerance, and that
-the inflow in them is the sum of what was measured. The measuring itself is only tested. Each reading
-of the refill table is also checked, and stops the program if its head is 0 or more and outside the
-rows.
+the inflow in them is the sum of what was measured. The measuring itself is only tested. Every lookup
+in the refill table is checked too: a head of 0 or more that's outside the rows stops the program.
 
 **Only tested:**
 - **How the level moves between the floor and the rim,** and the refill there. So it isn't proved
