@@ -9,13 +9,16 @@ None.
 2. The tank never holds less than nothing, or more than fits in it.
 3. Campers go short only while the tank is empty, and then they get just what's flowing in.
 4. Water is spilled only while the tank is full, and then just the surplus is.
-5. Water in, less what was delivered and spilled, matches the change in storage. If it doesn't, I
-   get an explanation and no results.
+5. Water in, from the refill and from trucks, less what was delivered and spilled, matches the
+   change in storage. If it doesn't, I get an explanation and no results.
 6. A mistake in my file is pointed out, and never guessed around.
 7. While the supply's surface is at or above the tank's, every refill rate that's used is on a row
    that I gave, or between two of them.
 8. If I give `hours`, a report covers exactly that many hours, each with the demand that I gave for
    it.
+9. A plan works: if I book its loads as `haul` lines, the tank lasts. No fewer loads of that size,
+   at times when the truck can come, would do.
+10. Every liter unloaded is in the balance, and no load overfills the tank.
 
 ## Other rules that a user would notice
 - A dry spell is a time when the tank is empty and the demand is more than the refill. An overflow
@@ -34,6 +37,11 @@ None.
 - `hours` is a whole number, at least 1. If the demand has more or fewer numbers, or none, the file
   is refused with both counts. Demand is never padded, cut or repeated to fit.
 - Settings and refill rows may come in any order. A repeated setting or head is refused.
+- A haul's time has two digits on each side of the colon, so `7:30` is refused. A haul that's
+  outside the run is pointed out only once the rest of the file is right.
+- A load that fills the tank just to the rim, or lasts just to the next load or change in demand, is
+  a tie like any other, at whatever minute it arrives.
+- A booked haul has its row, and the totals have `Hauled in`, even if none of it fits.
 - Lines end with LF or CR LF. A comment that has another kind of line break in it, such as a lone
   CR, is refused, since it would hide what an editor shows as the next line.
 - `--every` is a whole number of seconds. There's always a reading at the start and at the end. One
