@@ -1,12 +1,13 @@
 // Adds up a run's water, and checks that none of it appears or vanishes.
 import ./real { Real, literal }
-import ./simulation { Run, TimedLeg }
+import ./simulation { Arrival, Run, TimedLeg }
 import ./site { Site }
 import ./tank { Leg }
 
 // Totals since the start, in liters.
 pub data Ledger {
-  inflow: Real = real.zero,
+  inflow: Real = real.zero,  // The refill alone.
+  hauled: Real = real.zero,
   delivered: Real = real.zero,
   spilled: Real = real.zero,
   undelivered: Real = real.zero,
@@ -20,24 +21,29 @@ pub data Imbalance { hours: Real, ledger: Ledger }
 const milliliter = literal("0.001")
 const billion = 1_000_000_000
 
-pub fn Ledger.net_inflow(self) -> Real { @inflow.sub(@delivered).sub(@spilled) }
+pub fn Ledger.water_in(self) -> Real { @inflow.add(@hauled) }
+pub fn Ledger.net_inflow(self) -> Real { @water_in().sub(@delivered).sub(@spilled) }
 pub fn Ledger.storage_change(self) -> Real { @stored.sub(@stored_at_start) }
 pub fn Ledger.drift(self) -> Real { @net_inflow().sub(@storage_change()).abs() }
 
 // A milliliter, plus a billionth of the water that has come in or been delivered.
-pub fn Ledger.tolerance(self) -> Real { milliliter.add(@inflow.add(@delivered).div_int(billion)) }
+pub fn Ledger.tolerance(self) -> Real {
+  milliliter.add(@water_in().add(@delivered).div_int(billion))
+}
 
 // The spec's rule and the README's tolerance, with both sides a billion times as large.
 spec fn is_balanced(ledger: Ledger) -> Bool {
-  kept = ledger.inflow.value() - ledger.delivered.value() - ledger.spilled.value()
+  water_in = ledger.inflow.value() + ledger.hauled.value()
+  kept = water_in - ledger.delivered.value() - ledger.spilled.value()
   unexplained = kept - (ledger.stored.value() - ledger.stored_at_start.value())
-  moved = ledger.inflow.value() + ledger.delivered.value()
+  moved = water_in + ledger.delivered.value()
   unexplained.abs() * 1_000_000_000 <= 1_000_000 * real.one.value() + moved.abs()
 }
 
 // The ledger has the amounts of these legs, each counted once, and the water that they leave.
 pub spec fn Ledger.adds_up(self, legs: [TimedLeg]) -> Bool {
-  @delivered.value() == simulation.total_delivered(legs)
+  @hauled.value() == simulation.total_hauled(legs)
+    and @delivered.value() == simulation.total_delivered(legs)
     and @spilled.value() == simulation.total_spilled(legs)
     and @undelivered.value() == simulation.total_undelivered(legs)
     and @stored == if legs.last() is some(last) { last.leg.end_volume } else { @stored_at_start }
@@ -58,13 +64,14 @@ pub fn audit(site: Site, run: Run) -> Ledger {
   // A run is refused only if the totals of its legs up to some point don't balance, or are
   // negative.
   claim if fails Imbalance { ledger, .. } {
-    (not is_balanced(ledger) or ledger.inflow.value() + ledger.delivered.value() < 0)
+    (not is_balanced(ledger)
+        or ledger.inflow.value() + ledger.hauled.value() + ledger.delivered.value() < 0)
       and any count in 1..=run.legs.size { ledger.adds_up(run.legs[..count]) }
   }
 
   start_volume = site.start_volume()
   var ledger = Ledger { stored_at_start: start_volume, stored: start_volume }
-  for at, TimedLeg { start, leg } in run.legs {
+  for at, TimedLeg { start, arrivals, leg } in run.legs {
     invariant is_balanced(ledger)
     invariant ledger.adds_up(run.legs[..at])
     invariant if every timed in run.legs { measure_inflow(site, timed.leg) returns _ } {
@@ -72,6 +79,7 @@ pub fn audit(site: Site, run: Run) -> Ledger {
     }
 
     ledger.inflow = ledger.inflow.add(measure_inflow(site, leg))
+    ledger.hauled = ledger.hauled.add(sum_unloaded(arrivals))
     ledger.delivered = ledger.delivered.add(leg.delivered())
     ledger.spilled = ledger.spilled.add(leg.spilled())
     ledger.undelivered = ledger.undelivered.add(leg.undelivered())
@@ -83,6 +91,14 @@ pub fn audit(site: Site, run: Run) -> Ledger {
   }
 
   ledger
+}
+
+fn sum_unloaded(arrivals: [Arrival]) -> Real {
+  claim result.value() == simulation.total_unloaded(arrivals)
+
+  var sum = real.zero
+  for arrival in arrivals { sum = sum.add(arrival.unloaded) }
+  sum
 }
 
 // The five-point Gauss-Legendre rule on 0 to 1, as positions and their weights.

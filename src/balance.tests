@@ -1,5 +1,5 @@
 import ./real { whole }
-import ./samples { cube, sloping_supply, steady_supply }
+import ./samples { cube, haul, sloping_supply, steady_supply }
 import ./simulation { simulate }
 
 test "the totals of a run with a dry spell and an overflow" {
@@ -51,5 +51,16 @@ test "a drift within the tolerance passes, and one just over it fails" {
   run.legs[0].leg.end_volume = literal("700.001001")
   expect audit(site, run).drift() == literal("0.001001")
   run.legs[0].leg.end_volume = literal("700.0010011")
+  expect audit(site, run) fails Imbalance { .. }
+}
+
+test "what's unloaded counts as water in, for the balance and its tolerance" {
+  site = cube("{steady_supply}start_level 0.5\ndemand 600").with_hauls([haul(30, "800")])
+  var run = simulate(site)
+  ledger = audit(site, run)
+  expect ledger.hauled == whole(500) and ledger.inflow == whole(600) and ledger.spilled.is_zero()
+  expect ledger.tolerance() == literal("0.0010017")
+
+  run.legs[1].arrivals[0].unloaded = whole(each(499, 800))
   expect audit(site, run) fails Imbalance { .. }
 }

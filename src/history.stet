@@ -22,7 +22,7 @@ pub fn write_table<E>(site: Site, run: Run, interval_seconds: Int, write: fn(Str
 
 fn reading(site: Site, run: Run, layout: Layout, seconds: Int) -> Text {
   hours = real.whole(seconds).div_int(display.seconds_per_hour)
-  simulation.TimedLeg { start, leg } = run.leg_at(hours)
+  simulation.TimedLeg { start, leg, .. } = run.leg_at(hours)
   volume = leg.volume_after(hours.sub(start))
   level = site.level_at(volume)
   numbers = cells(level, volume, site.refill_at(level), leg.demand)

@@ -45,7 +45,7 @@ pub fn totals_table(ledger: Ledger) -> Text {
 pub fn explain_imbalance(site: Site, imbalance: Imbalance) -> Text {
   ledger = imbalance.ledger
   "the volume balance failed by {display.clock(site, display.nearest_second(imbalance.hours))}: "
-    + "{ledger.inflow.to_fixed(6)} L in, less {ledger.delivered.to_fixed(6)} L delivered and "
+    + "{ledger.water_in().to_fixed(6)} L in, less {ledger.delivered.to_fixed(6)} L delivered and "
     + "{ledger.spilled.to_fixed(6)} L spilled, is {ledger.net_inflow().to_fixed(6)} L, but storage "
     + "changed by {ledger.storage_change().to_fixed(6)} L, so {drift(ledger)}. "
     + "This is a fault in the simulator, and not in your file."

@@ -1,9 +1,13 @@
 // Runs a site through its hours of demand. Times are in hours since the start.
 import ./real { Real }
-import ./site { Site }
+import ./site { Haul, Site }
 import ./tank { Leg, State, Tank }
 
-pub data TimedLeg { start: Real, leg: Leg }
+// A haul, and the liters of it that went into the tank.
+pub data Arrival { haul: Haul, unloaded: Real }
+
+// The arrivals are unloaded at `start`, just before the leg begins.
+pub data TimedLeg { start: Real, arrivals: List<Arrival>, leg: Leg }
 
 // A dry spell with the liters that went undelivered, or an overflow with those that were spilled.
 pub data Spell {
@@ -28,11 +32,39 @@ spec fn fill_time(legs: [TimedLeg], end: Int) -> Bool {
     and every at in 1..legs.size { legs[at].start.value() == legs[at - 1].end() }
 }
 
-// The first leg starts with `initial`, and each other with the water that the one before it left.
-spec fn carry_water(legs: [TimedLeg], initial: Int) -> Bool {
-  (legs.is_empty() or legs[0].leg.start_volume.value() == initial)
-    and every at in 1..legs.size { legs[at].leg.start_volume == legs[at - 1].leg.end_volume }
+pub spec fn total_unloaded(arrivals: [Arrival]) -> Int {
+  arrivals.sum(arrival => arrival.unloaded.value())
 }
+
+// The water that was in the tank before the leg's arrivals.
+spec fn TimedLeg.found(self) -> Int { @leg.start_volume.value() - total_unloaded(@arrivals) }
+
+// The first leg finds `initial`, and each other the water that the one before it left.
+spec fn carry_water(legs: [TimedLeg], initial: Int) -> Bool {
+  (legs.is_empty() or legs[0].found() == initial)
+    and every at in 1..legs.size { legs[at].found() == legs[at - 1].leg.end_volume.value() }
+}
+
+// Each haul in turn unloads what fits into the room that those before it left.
+spec fn take_turns(arrivals: [Arrival], room: Int) -> Bool {
+  every at, arrival in arrivals {
+    tank.is_unloading(
+      arrival.haul.liters.value(),
+      room - total_unloaded(arrivals[..at]),
+      arrival.unloaded.value(),
+    )
+  }
+}
+
+// The leg's hauls are due just as it starts, and unload what fits.
+spec fn TimedLeg.unloads_its_hauls(self, capacity: Int) -> Bool {
+  opaque
+  (every arrival in @arrivals { arrival.haul.true_time() == @start.value() })
+    and take_turns(@arrivals, capacity - @found())
+}
+
+spec fn TimedLeg.hauls(self) -> [Haul] { @arrivals.map(arrival => arrival.haul) }
+spec fn all_hauls(legs: [TimedLeg]) -> [Haul] { legs.flat_map(timed => timed.hauls()) }
 
 // The leg lies within one of the file's hours, and has that hour's demand.
 spec fn TimedLeg.has_its_hours_demand(self, site: Site) -> Bool {
@@ -49,10 +81,15 @@ spec fn follow_site(legs: [TimedLeg], site: Site, end: Int) -> Bool {
   fill_time(legs, end)
     and carry_water(legs, site.true_start_volume())
     and (every timed in legs { timed.has_its_hours_demand(site) })
+    and (every timed in legs { timed.unloads_its_hauls(capacity) })
     and (every timed in legs { timed.leg.is_possible(capacity) })
     and every timed in legs {
       timed.leg.has_refills(capacity, site.refill_when_empty(), site.refill_when_full())
     }
+}
+
+pub spec fn total_hauled(legs: [TimedLeg]) -> Int {
+  legs.sum(timed => total_unloaded(timed.arrivals))
 }
 
 pub spec fn total_delivered(legs: [TimedLeg]) -> Int {
@@ -78,6 +115,7 @@ spec fn TimedLeg.wanted(self) -> Int {
 pub spec fn Run.is_of(self, site: Site) -> Bool {
   follow_site(@legs, site, site.demand.size * real.one.value())
     and total_wanted(@legs) == total(site.demand) * real.one.value()
+    and all_hauls(@legs) == site.hauls
 }
 
 // This is the water that's in the tank after these legs.
@@ -86,11 +124,24 @@ spec fn leave(legs: [TimedLeg], site: Site, volume: Real) -> Bool {
   volume == last.leg.end_volume
 }
 
+// Unloads the first few of these hauls, which are those that are due by `now`.
+fn unload_due(tank: Tank, hauls: [Haul], now: Real, edit volume: Real) -> List<Arrival> {
+  var arrivals = List<Arrival>()
+  for haul in hauls {
+    if now.is_below(haul.time()) { break }
+    unloaded = tank.what_fits(volume, haul.liters)
+    volume = volume.add(unloaded)
+    arrivals.push(Arrival { haul, unloaded })
+  }
+
+  arrivals
+}
+
 pub fn simulate(site: Site) -> Run {
   claim result.is_of(site)
 
   tank = Tank(site)
-  var legs = List<TimedLeg>(), volume = site.start_volume()
+  var legs = List<TimedLeg>(), volume = site.start_volume(), next_haul = 0
   for hour, demand in site.demand {
     invariant follow_site(legs, site, hour * real.one.value())
     invariant total_wanted(legs) == total(site.demand[..hour]) * real.one.value()
@@ -104,8 +155,15 @@ pub fn simulate(site: Site) -> Run {
         == total(site.demand[..hour + 1]) * real.one.value()
       invariant leave(legs, site, volume)
 
-      leg = tank.next_leg(volume, demand, hours_left)
-      next = TimedLeg { start: real.whole(hour + 1).sub(hours_left), leg }
+      start = real.whole(hour + 1).sub(hours_left)
+      arrivals = unload_due(tank, site.hauls[next_haul..], start, edit volume)
+      next_haul += arrivals.size
+
+      // A leg stops for the next haul.
+      var limit = hours_left
+      if site.hauls.get(next_haul) is some(haul) { limit = limit.at_most(haul.time().sub(start)) }
+      leg = tank.next_leg(volume, demand, limit)
+      next = TimedLeg { start, arrivals, leg }
       prove next.start.value() / real.one.value() == hour
       prove next.has_its_hours_demand(site)
       prove next.wanted() + demand.value() * (hours_left.value() - leg.hours.value())
@@ -217,7 +275,7 @@ pub fn Run.spells(self) -> List<Spell> {
   claim total_liters(result, :overflowing) == total_spilled(@legs)
 
   var spells = List<Spell>(), previous = State.normal
-  for at, TimedLeg { start, leg } in @legs {
+  for at, TimedLeg { start, leg, .. } in @legs {
     invariant previous == if at == 0 { :normal } else { @legs[at - 1].leg.state }
     invariant previous == :normal
       or spells.size > 0

@@ -1,12 +1,12 @@
-import ./samples { cube, sloping_supply, steady_supply }
+import ./samples { cube, haul, sloping_supply, steady_supply }
 
 fn seconds(hours: Real) -> Text {
   hours.mul(real.whole(3600)).to_fixed(3).without_trailing_zeros()
 }
 
 // Describes each spell by its times in seconds, and its liters.
-fn spells_of(lines: Str) -> Text {
-  described = simulate(cube(lines)).spells().map(spell => {
+fn spells_of(lines: Str, hauls: [Haul] = []) -> Text {
+  described = simulate(cube(lines).with_hauls(hauls)).spells().map(spell => {
     liters = spell.liters.to_fixed(3).without_trailing_zeros()
     "{spell.state.name} {seconds(spell.start)}..{seconds(spell.end)} {liters}"
   })
@@ -70,4 +70,31 @@ test "a huge tank that's drawn down to a drop runs dry when the drop is gone" {
     + "demand 899999999.999999999999 0.000000000003"
   [spell] = simulate(site.parse(text)).spells() else panic("there's one spell")
   expect seconds(spell.start) == "4800"
+}
+
+test "a load ends a dry spell, however small it is" {
+  start = "{steady_supply}start_level 0\ndemand 1200"
+  expect spells_of(start, [haul(30, "900")]) == "dry 0..1800 300"
+  expect spells_of(start, [haul(30, "0.000000000001")]) == "dry 0..1800 300, dry 1800..3600 300"
+  expect spells_of(start, [haul(0, "150")]) == "dry 900..3600 450"
+}
+
+test "a load may start an overflow, but doesn't split one" {
+  expect spells_of("{steady_supply}start_level 0\ndemand 500", [haul(15, "5000"), haul(45, "1")])
+    == "overflowing 900..3600 75"
+  expect spells_of("{steady_supply}start_level 0\ndemand 700 500", [haul(60, "1000")])
+    == "dry 0..3600 100, overflowing 3600..7200 100"
+}
+
+test "a tank that empties just as a load arrives has no dry spell" {
+  start = "{steady_supply}start_level 0.3\ndemand 1200"
+  expect spells_of(start, [haul(30, "300")]) == ""
+  expect spells_of(start, [haul(31, "300")]) == "dry 1800..1860 10"
+}
+
+test "hauls unload by time, and then in the order given, as far as they fit" {
+  hauls = [haul(30, "50"), haul(0, "600"), haul(0, "400"), haul(0, "7")]
+  run = simulate(cube("{steady_supply}start_level 0.2\ndemand 660").with_hauls(hauls))
+  expect run.legs.flat_map(timed => timed.arrivals.map(arrival => "{arrival.unloaded}"))
+    == ["600", "200", "0", "30"]
 }

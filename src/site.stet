@@ -6,6 +6,20 @@ pub type Footprint = round(diameter: Real) | rectangular(length: Real, width: Re
 
 pub type HourOfDay = Int where 0 <= it <= 23
 
+pub const minutes_per_hour = 60
+
+// Water that comes by truck, this many minutes after the run's start.
+pub data Haul { minute: Int, liters: Real } where liters.sign() > 0
+
+// In hours since the run's start, rounded down in the last place.
+pub spec fn Haul.true_time(self) -> Int { @minute * real.one.value() / 60 }
+
+pub fn Haul.time(self) -> Real {
+  claim result.value() == @true_time()
+
+  real.whole(@minute).div_int(minutes_per_hour)
+}
+
 // Lengths are in meters, and levels are measured up from the tank's floor.
 pub data Site {
   footprint: Footprint,
@@ -14,7 +28,17 @@ pub data Site {
   supply_level: Real,
   start_hour: HourOfDay,
   refill: refill.Table,
-  demand: List<Real>,  // The liters that are wanted in each hour, at a steady rate.
+  demand: List<Real>,      // The liters that are wanted in each hour, at a steady rate.
+  hauls: List<Haul> = [],  // In order of unloading.
+}
+  where hauls.all(haul => 0 <= haul.minute < demand.size * minutes_per_hour),
+    every at in 1..hauls.size { hauls[at - 1].minute <= hauls[at].minute }
+
+// Hauls at the same time keep their order, and follow any that the site has already.
+pub fn Site.with_hauls(take self, more: [Haul]) -> Site {
+  var hauls = @hauls + more
+  hauls.sort_by_int(haul => haul.minute)
+  Site { ..self, hauls }
 }
 
 pub data Mistake { line_number: Int? = none, message: Text }

@@ -103,6 +103,19 @@ pub fn Tank.refill_at(self, volume: Real) -> Real {
   lower.refill.add(change.mul_div(volume.sub(lower.volume), upper.volume.sub(lower.volume)))
 }
 
+// A load goes in until it's all unloaded or there's no more room.
+pub spec fn is_unloading(liters: Int, room: Int, unloaded: Int) -> Bool {
+  0 <= unloaded <= room and unloaded <= liters and (unloaded == liters or unloaded == room)
+}
+
+// How much of a load fits into the tank when it holds `volume`. The rest stays on the truck.
+pub fn Tank.what_fits(self, volume: Real, liters: Real) -> Real {
+  require not @capacity().is_below(volume), liters.sign() >= 0
+  claim is_unloading(liters.value(), @capacity().value() - volume.value(), result.value())
+
+  liters.at_most(@capacity().sub(volume))
+}
+
 // Follows the tank from `volume` until it gets to the next point, or `hours_left` is used up.
 pub fn Tank.next_leg(self, volume: Real, demand: Real, hours_left: Real) -> Leg {
   require volume.sign() >= 0, not @capacity().is_below(volume), hours_left.sign() > 0
