@@ -21,6 +21,10 @@ import ./site
 //   refill HEAD RATE      meters and liters an hour, on a line for each row of the table
 //   hours COUNT           optional; the file is refused unless demand has this many numbers
 //   demand LITERS...      a number for each hour, on as many lines as you like
+//   haul DAY HH:MM LITERS a load that you've booked, by the report's clock; any number, in any order
+//
+// A load goes in all at once, and what doesn't fit stays on the truck. A haul may be at the run's
+// start, but not at its end, and hauls at the same time unload in the file's order.
 data Options {
   file: cli.FileOrDash,
   interval: Interval = 1h,  // the time between readings, such as 15m
@@ -66,13 +70,13 @@ fn print_report(campground: site.Site, run: simulation.Run, interval: Interval) 
 
   // The report ends with the run's own spells and totals, and then the verdict.
   claim before report.spell_table(_, spells) { simulation.are_all_spells(spells, run.legs) }
-  claim before report.totals_table(ledger) {
+  claim before report.totals_table(_, ledger) {
     balance.audit(campground, run) returned ledger and ledger.adds_up(run.legs)
   }
 
   claim if succeeds {
     any report.spell_table(_, _) returned spells {
-      any report.totals_table(_) returned totals {
+      any report.totals_table(_, _) returned totals {
         any report.verdict(_, _) returned verdict {
           io.printed() is some(out) and out.ends_with("\n{spells}\n{totals}\n{verdict}")
         }
@@ -100,8 +104,9 @@ fn print_report(campground: site.Site, run: simulation.Run, interval: Interval) 
 
   io.with_stdout(add => {
     history.write_table(campground, run, interval.seconds(), line => add(line))
+    if not campground.hauls.is_empty() { add("\n{report.haul_table(campground, run.arrivals())}") }
     add("\n{report.spell_table(campground, spells)}")
-    add("\n{report.totals_table(ledger)}")
+    add("\n{report.totals_table(campground, ledger)}")
     add("\n{report.verdict(campground, spells)}")
   }) catch e {
     fail Failure { exit: :lost_output, message: "the output is incomplete: {e}" }

@@ -3,8 +3,23 @@ import unicode
 import ./balance { Imbalance, Ledger }
 import ./display
 import ./real
-import ./simulation { Spell }
+import ./simulation { Arrival, Spell }
 import ./site { Site }
+
+pub fn haul_table(site: Site, arrivals: [Arrival]) -> Text {
+  var rows: List<List<Text>> = [["Haul", "Arrives", "Loads", "Liters", "Unloaded"]]
+  for Arrival { haul, unloaded } in arrivals {
+    rows.push([
+      "Booked",
+      display.clock(site, display.nearest_second(haul.time())),
+      "1",
+      haul.liters.to_fixed(1),
+      unloaded.to_fixed(1),
+    ])
+  }
+
+  unicode.format_table(rows, [:left, :left, :right, :right, :right])
+}
 
 pub fn spell_table(site: Site, spells: [Spell]) -> Text {
   if spells.is_empty() { return "No dry spells or overflows.\n" }
@@ -29,16 +44,20 @@ pub fn spell_table(site: Site, spells: [Spell]) -> Text {
   unicode.format_table(rows, [:left, :left, :left, :right, :right])
 }
 
-pub fn totals_table(ledger: Ledger) -> Text {
-  rows: List<List<Text>> = [
+pub fn totals_table(site: Site, ledger: Ledger) -> Text {
+  var rows: List<List<Text>> = [
     ["Totals", "Liters"],
     ["Stored at the start", ledger.stored_at_start.to_fixed(1)],
     ["Flowed in", ledger.inflow.to_fixed(1)],
+  ]
+  if not site.hauls.is_empty() { rows.push(["Hauled in", ledger.hauled.to_fixed(1)]) }
+  rows.append([
     ["Delivered", ledger.delivered.to_fixed(1)],
     ["Spilled", display.loss(ledger.spilled)],
     ["Stored at the end", ledger.stored.to_fixed(1)],
     ["Undelivered", display.loss(ledger.undelivered)],
-  ]
+  ])
+
   unicode.format_table(rows, [:left, :right]) + "The volume balance holds: {drift(ledger)}.\n"
 }
 

@@ -10,7 +10,7 @@ test "the verdict gives the first dry spell, and not an earlier overflow or a la
 
 test "the totals don't show a tiny loss as nothing" {
   campground = cube("{steady_supply}start_level 0\ndemand 600.01 0 199.99")
-  totals = totals_table(balance.audit(campground, simulation.simulate(campground)))
+  totals = totals_table(campground, balance.audit(campground, simulation.simulate(campground)))
   expect totals.lines().filter(line => line.ends_with("<0.1")).map(line => line.cut(' ').0)
     == ["Spilled", "Undelivered"]
 }

@@ -209,6 +209,9 @@ pub proof fn an_ample_supply_lasts(run: Run, site: Site) {
   prove every timed in run.legs { timed.leg.true_undelivered() == 0 }
 }
 
+// In order of unloading.
+pub fn Run.arrivals(self) -> List<Arrival> { @legs.flat_map(timed => timed.arrivals) }
+
 // Where two legs meet, this is the later one.
 pub fn Run.leg_at(self, hours: Real) -> read TimedLeg {
   claim every end: Real {

@@ -95,6 +95,5 @@ test "a tank that empties just as a load arrives has no dry spell" {
 test "hauls unload by time, and then in the order given, as far as they fit" {
   hauls = [haul(30, "50"), haul(0, "600"), haul(0, "400"), haul(0, "7")]
   run = simulate(cube("{steady_supply}start_level 0.2\ndemand 660").with_hauls(hauls))
-  expect run.legs.flat_map(timed => timed.arrivals.map(arrival => "{arrival.unloaded}"))
-    == ["600", "200", "0", "30"]
+  expect run.arrivals().map(arrival => "{arrival.unloaded}") == ["600", "200", "0", "30"]
 }

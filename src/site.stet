@@ -1,4 +1,5 @@
 // A campground's tank, supply and demand, and the text file that describes them.
+import ./display
 import ./real { Real }
 import ./refill
 
@@ -117,11 +118,15 @@ table Setting  | may_be_zero: Bool {
   hours        | false
 }
 
+// A haul as its line gives it, in minutes since the midnight that begins day 1.
+type Booking { line_number: Int, clock_minute: Int, liters: Real }
+
 // What the file's lines have said so far.
 type Draft {
   settings: Map<Setting, Real> = Map(),
   rows: List<refill.Row> = [],
   demand: List<Real> = [],
+  bookings: List<Booking> = [],
 }
 
 // An editor may show any of these as the end of a line. In a comment, one would hide what looks
@@ -163,7 +168,7 @@ pub fn parse(text: Str) -> Site {
 
     words = content.words().list()
     name = words.first() else continue
-    draft.add_line(name, words[1..]) catch e {
+    draft.add_line(index + 1, name, words[1..]) catch e {
       fail Mistake { line_number: index + 1, message: e.message }
     }
   }
@@ -171,7 +176,7 @@ pub fn parse(text: Str) -> Site {
   draft.finish()
 }
 
-fn Draft.add_line(edit self, name: Str, values: [Str]) {
+fn Draft.add_line(edit self, line_number: Int, name: Str, values: [Str]) {
   if name == "demand" {
     if values.is_empty() {
       fail Mistake { message: "demand needs the liters for at least one hour" }
@@ -181,6 +186,8 @@ fn Draft.add_line(edit self, name: Str, values: [Str]) {
   } else if name == "refill" {
     [head, rate] = values else fail Mistake { message: "refill needs a head and a rate" }
     @rows.push(refill.Row { head: parse_number(head), rate: parse_number(rate) })
+  } else if name == "haul" {
+    @bookings.push(parse_booking(line_number, values))
   } else {
     setting = Setting.from_name(name) else fail Mistake { message: "\"{name}\" isn't a setting" }
     [value] = values else fail Mistake { message: "{name} needs one number, with no unit" }
@@ -211,6 +218,54 @@ fn parse_number(word: Str) -> Real {
     message: "expected a number such as 0 or 12.5, with at most {max_whole_digits} digits before "
       + "the point and {max_decimal_places} after it, but found \"{word}\"",
   }
+}
+
+fn parse_booking(line_number: Int, values: [Str]) -> Booking {
+  [day_word, time, liters_word] = values
+    else fail Mistake { message: "haul needs a day, a time and liters, as in haul 2 17:30 3000" }
+  day = parse_number(day_word)
+  if day.is_zero() or real.whole(day.round()) != day {
+    fail Mistake { message: "a haul's day must be a whole number, and at least 1" }
+  }
+
+  minute_of_day = parse_time_of_day(time) else fail Mistake {
+    message: "expected a time as HH:MM, from 00:00 to 23:59, but found \"{time}\"",
+  }
+
+  liters = parse_number(liters_word)
+  if liters.is_zero() { fail Mistake { message: "a haul's liters can't be 0" } }
+  clock_minute = (day.round() - 1) * 24 * minutes_per_hour + minute_of_day
+  Booking { line_number, clock_minute, liters }
+}
+
+// Returns the minutes since midnight.
+fn parse_time_of_day(word: Str) -> Int? {
+  (hour_digits, some(minute_digits)) = word.cut(':') else return none
+  if hour_digits.size != 2 or minute_digits.size != 2 { return none }
+  hour = try HourOfDay.of(try hour_digits.parse_digits(10))
+  minute = try minute_digits.parse_digits(10)
+  if minute >= minutes_per_hour { return none }
+  hour * minutes_per_hour + minute
+}
+
+// A haul may be at the run's start, but not before it, or at or after its end.
+fn Booking.haul_in(self, site: Site) -> Haul {
+  spec since_start = @clock_minute - site.start_hour * 60
+  claim succeeds == (0 <= since_start < site.demand.size * 60)
+  claim if succeeds { result.minute == since_start and result.liters == @liters }
+  claim if fails Mistake { line_number, .. } { line_number == @line_number }
+
+  minute = @clock_minute - site.start_hour * minutes_per_hour
+  if not (0 <= minute < site.demand.size * minutes_per_hour) {
+    start = display.clock(site, 0)
+    end = display.clock(site, site.demand.size * display.seconds_per_hour)
+    fail Mistake {
+      line_number: @line_number,
+      message: "a haul must be at or after the run's start, {start}, and before its end, {end}",
+    }
+  }
+
+  Haul { minute, liters: @liters }
 }
 
 fn Draft.required(self, setting: Setting) -> Real {
@@ -287,7 +342,8 @@ fn Draft.finish(self) -> Site {
 
   @check_hours()
   if site.contradiction() is some(message) { fail Mistake { message } }
-  site
+  hauls = @bookings.map(booking => booking.haul_in(site))
+  site.with_hauls(hauls)
 }
 
 // Says why the settings don't make a site that can be simulated.

@@ -1,5 +1,6 @@
 import random
 import ./real { literal, whole }
+import ./samples { haul }
 
 const sample = """
   # A comment
@@ -220,4 +221,42 @@ test "nothing extra on a line is passed over" {
 test "a diameter can't go with a length or a width" {
   expect mistake_with(each("length 2", "width 1.5", "# A comment"), "diameter 2")
     == "0: give either a diameter, or a length and a width"
+}
+
+// The sample's three hours run from day 1 23:00 to day 2 02:00, and this is its line 13.
+fn late_sample(hauls: Str) -> Text { "{sample}\nstart_hour 23\n{hauls}" }
+
+test "hauls are read by the report's clock, and sorted by time and then by line" {
+  text = late_sample("haul 2 01:59 7\nhaul 1 23:00 9.5\nhaul 2.0 00:00 3\nhaul 1 23:00 1")
+  expect parse("haul 2 00:00 8\n{text}").hauls
+    == [haul(0, "9.5"), haul(0, "1"), haul(60, "8"), haul(60, "3"), haul(179, "7")]
+}
+
+test "a haul outside the run is refused with its line" {
+  time = each("1 22:59", "1 00:00", "2 02:00", "2 23:00", "999999999 23:59")
+  expect mistake_in(late_sample("haul {time} 5\nhaul 1 23:00 5"))
+    == "13: a haul must be at or after the run's start, day 1 23:00:00, and before its end, "
+      + "day 2 02:00:00"
+}
+
+test "a haul's time is HH:MM" {
+  time = each("24:00", "00:60", "1:30", "01:3", "0130", "01:30:00", "01.30", "+1:30", "01:-1", ":")
+  expect mistake_in(late_sample("haul 2 {time} 5"))
+    == "13: expected a time as HH:MM, from 00:00 to 23:59, but found \"{time}\""
+}
+
+test "a haul has a whole day, some liters and nothing else" {
+  expect mistake_in(late_sample(each("haul", "haul 2 01:00", "haul 2 01:00 3 000")))
+    == "13: haul needs a day, a time and liters, as in haul 2 17:30 3000"
+  expect mistake_in(late_sample("haul {each("0", "1.5")} 23:00 5"))
+    == "13: a haul's day must be a whole number, and at least 1"
+  expect mistake_in(late_sample("haul 2 01:00 0.0")) == "13: a haul's liters can't be 0"
+  expect mistake_in(late_sample("haul 2 01:00 -5")).starts_with("13: expected a number")
+}
+
+test "a haul isn't blamed for demand that's missing or cut short" {
+  text = late_sample("haul 2 01:30 5")
+  expect mistake_in(text.replace("demand", "#")) == "0: demand is missing"
+  expect mistake_in(text.replace("demand 0", "hours 3"))
+    == "0: hours is 3, but demand has 2 numbers"
 }
