@@ -97,3 +97,39 @@ test "hauls unload by time, and then in the order given, as far as they fit" {
   run = simulate(cube("{steady_supply}start_level 0.2\ndemand 660").with_hauls(hauls))
   expect run.arrivals().map(arrival => "{arrival.unloaded}") == ["600", "200", "0", "30"]
 }
+
+// The state that a reading would show at this minute.
+fn state_at(minute: Int, lines: Str) -> State {
+  simulate(cube("{steady_supply}{lines}")).leg_at(real.whole(minute).div_int(60)).leg.state
+}
+
+fn haul_line(minute: Int, liters: Int) -> Text { "haul 1 00:{minute.zero_pad(2)} {liters}\n" }
+
+test "a load that lasts exactly to the hour or the next load has no spell, at any minute" {
+  minute = each(1..59)
+  start = "start_level 0\n{haul_line(minute, 10 * (60 - minute))}"
+  until_load = "dry 0..{60 * minute} {10 * minute}"
+  expect spells_of("{steady_supply}{start}demand 1200 600") == until_load
+  expect state_at(60, "{start}demand 1200 601") == :dry
+
+  two_loads = "{haul_line(minute, 10)}{haul_line(minute + 1, 999)}"
+  expect spells_of("{steady_supply}start_level 0\n{two_loads}demand 1200") == until_load
+}
+
+test "a load that fills the tank exactly is a tie too, at any minute" {
+  minute = each(1..60)
+  just_full = "start_level 0\n{haul_line(minute, 1000 - 10 * minute)}demand 0"
+  expect state_at(minute, just_full) == :overflowing
+
+  // From the load on, the tank loses 10 liters a minute, and the second hour makes that up.
+  refilled = "start_level 0.9\n{haul_line(minute, 999)}demand 1200 {10 * minute}"
+  expect spells_of("{steady_supply}{refilled} 600") == ""
+  expect state_at(120, "{refilled} 599") == :overflowing
+}
+
+test "thirds of a liter add up to a tie, and the least that's short of one is a spell" {
+  // The full tank loses 33 1/3 liters before the hour, and 966 2/3 in the 20 minutes after it.
+  start = "{steady_supply}start_level 1\nhaul 1 00:40 999\nhaul 1 01:20 3000\ndemand 700"
+  expect spells_of("{start} 3500") == "dry 6041.379..7200 933.333"
+  expect spells_of("{start} 3500.000000000001") == "dry 4800..4800 0, dry 6041.379..7200 933.333"
+}

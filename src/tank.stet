@@ -9,9 +9,16 @@ import ./site { Site }
 // The refill rate when the tank holds this volume.
 data Point { volume: Real, refill: Real }
 
+// A haul at 20 past is a third of the way through its hour, which no decimal holds. Rounding its
+// time moves the volume by under 1e-90 liters, and that could break an exact tie: a load that just
+// lasts would seem to run out. So with such a haul, volumes that are this close count as equal.
+const speck = real.literal("0.{"0".repeat(79)}1")
+
 // The points run from empty to full, and the refill is a straight line between each and the next.
-pub type Tank { points: List<Point> }
-  where points.size >= 2,
+// The slack is a speck if any haul's time is rounded, and otherwise nothing.
+pub type Tank { points: List<Point>, slack: Real }
+  where 0 <= slack.sign() and not speck.is_below(slack),
+    points.size >= 2,
     points[0].volume.is_zero(),
     points[1..].all(point => point.volume.sign() > 0),
     points[..points.size - 1].all(point => point.volume.is_below(points[points.size - 1].volume))
@@ -79,7 +86,8 @@ pub fn Tank.new(site: Site) -> Tank {
     points.push(Point { volume: site.volume_at(level), refill })
   }
 
-  Tank { points }
+  has_rounded_times = site.hauls.any(haul => haul.minute % 3 != 0)
+  Tank { points, slack: if has_rounded_times { speck } else { real.zero } }
 }
 
 pub fn Tank.capacity(self) -> Real { @points[@points.size - 1].volume }
@@ -105,7 +113,9 @@ pub fn Tank.refill_at(self, volume: Real) -> Real {
 
 // A load goes in until it's all unloaded or there's no more room.
 pub spec fn is_unloading(liters: Int, room: Int, unloaded: Int) -> Bool {
-  0 <= unloaded <= room and unloaded <= liters and (unloaded == liters or unloaded == room)
+  0 <= unloaded <= room
+    and unloaded <= liters + speck.value()
+    and (unloaded == liters or unloaded == room)
 }
 
 // How much of a load fits into the tank when it holds `volume`. The rest stays on the truck.
@@ -113,7 +123,8 @@ pub fn Tank.what_fits(self, volume: Real, liters: Real) -> Real {
   require not @capacity().is_below(volume), liters.sign() >= 0
   claim is_unloading(liters.value(), @capacity().value() - volume.value(), result.value())
 
-  liters.at_most(@capacity().sub(volume))
+  room = @capacity().sub(volume)
+  if liters.add(@slack).is_below(room) { liters } else { room }
 }
 
 // Follows the tank from `volume` until it gets to the next point, or `hours_left` is used up.
@@ -152,6 +163,10 @@ pub fn Tank.next_leg(self, volume: Real, demand: Real, hours_left: Real) -> Leg 
   decay = lower.refill.sub(upper.refill).div(upper.volume.sub(lower.volume))
   gap = target.volume.sub(volume)
   gained = gain(net, decay, hours_left)
+  if not @slack.is_below(gap.sub(gained).abs()) {
+    return Leg { ..still, end_volume: target.volume, decay }
+  }
+
   if not gap.abs().is_below(gained.abs()) {
     return Leg { ..still, end_volume: between(volume.add(gained), volume, target.volume), decay }
   }
