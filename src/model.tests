@@ -13,6 +13,7 @@ type Case {
   supply_level: F64,
   rows: List<(F64, F64)>,
   demand: List<F64>,
+  hauls: List<(Int, F64)> = [],  // The minute of day 1, and the liters.
 }
 
 // The numbers are round, so that flows often tie and levels often fall on a row of the table.
@@ -40,12 +41,26 @@ fn random_case(seed: u32) -> Case {
   }
 }
 
+// The hauls are in no order, and often fall on the hour or at the same time.
+fn random_case_with_hauls(seed: u32) -> Case {
+  var rng = random.new(~seed), case = random_case(seed)
+  step = [1, 20, 60, 240][rng.below(4)]
+  for _ in 0..rng.between(1, 6) {
+    case.hauls.push((step * rng.below(480 / step), F64(50 * rng.between(1, 12))))
+  }
+
+  case
+}
+
 fn Case.file(self) -> Text {
   "length {@side}\nwidth {@side}\nheight {@height}\nstart_level {@start_level}\n"
     + "supply_level {@supply_level}\n"
     + @rows.map(((head, rate)) => "refill {head} {rate}\n").join("")
     + @demand.map(liters => "demand {liters}\n").join("")
+    + @hauls.map(((minute, liters)) => "haul 1 {clock(minute)} {liters}\n").join("")
 }
+
+fn clock(minute: Int) -> Text { "{(minute / 60).zero_pad(2)}:{(minute % 60).zero_pad(2)}" }
 
 fn Case.liters_per_meter(self) -> F64 { @side * @side * 1000.0 }
 
@@ -70,7 +85,13 @@ fn Case.step(self, volume: F64, demand: F64) -> F64 {
 }
 
 type ModelSpell { is_dry: Bool, start: F64, end: F64, liters: F64 }
-type ModelRun { spells: List<ModelSpell> = [], volumes: List<F64> = [], delivered: F64 = 0.0 }
+
+type ModelRun {
+  spells: List<ModelSpell> = [],
+  volumes: List<F64> = [],
+  unloaded: List<F64> = [],
+  delivered: F64 = 0.0,
+}
 
 const float_noise = 1e-9  // In liters.
 
@@ -78,6 +99,13 @@ fn Case.run(self) -> ModelRun {
   capacity = @height * @liters_per_meter()
   var run = ModelRun {}, volume = @start_level * @liters_per_meter()
   for second in 0..3600 * @demand.size {
+    for (minute, liters) in @hauls {
+      if second != 60 * minute { continue }
+      after = min(volume + liters, capacity)
+      run.unloaded.push(after - volume)
+      volume = after
+    }
+
     run.volumes.push(volume)
     demand = @demand[second / 3600]
     unbounded = @step(volume, demand)
@@ -86,7 +114,9 @@ fn Case.run(self) -> ModelRun {
     is_dry = unbounded < 0.0
     run.delivered += demand / 3600.0 - if is_dry { excess } else { 0.0 }
     if excess > float_noise {
-      if not (run.spells.last() is some(last) and last.end == F64(second)) {
+      if not (run.spells.last() is some(last)
+          and last.end == F64(second)
+          and last.is_dry == is_dry) {
         start = F64(second) + (bounded - volume) / (unbounded - volume)
         run.spells.push(ModelSpell { is_dry, start, end: start, liters: 0.0 })
       }
@@ -104,8 +134,7 @@ fn Case.run(self) -> ModelRun {
 
 fn float(number: Real) -> F64 { number.to_fixed(20).to_float() else panic("it's a number") }
 
-test "spells, readings and totals match a plain model" (seed: u32) {
-  case = random_case(seed)
+fn expect_to_match_model(case: Case) {
   model = case.run()
   campground = site.parse(case.file())
   run = simulation.simulate(campground)
@@ -127,7 +156,23 @@ test "spells, readings and totals match a plain model" (seed: u32) {
       .is_near(model.volumes[second], 0.01)
   }
 
-  expect float(balance.audit(campground, run).delivered).is_near(model.delivered, 0.01)
+  arrivals = run.arrivals()
+  expect arrivals.size == model.unloaded.size
+  for at, arrival in arrivals {
+    expect float(arrival.unloaded).is_near(model.unloaded[at], 0.01)
+  }
+
+  ledger = balance.audit(campground, run)
+  expect float(ledger.delivered).is_near(model.delivered, 0.01)
+  expect float(ledger.hauled).is_near(model.unloaded.sum(), 0.01)
+}
+
+test "spells, readings and totals match a plain model" (seed: u32) {
+  expect_to_match_model(random_case(seed))
+}
+
+test "they match it with hauls too" (seed: u32) {
+  expect_to_match_model(random_case_with_hauls(seed))
 }
 
 test "the random cases have plenty of both kinds of spell" {

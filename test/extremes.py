@@ -31,17 +31,27 @@ def refill(rows, head):
     raise AssertionError(f"the rows don't cover a head of {head}")
 
 
-def true_run(area, height, level, supply, rows, demands):
-    """Returns the spells and each hour's level. A spell is [name, start, end, liters], in hours."""
+def true_run(area, height, level, supply, rows, demands, hauls=()):
+    """Returns the spells, each hour's level and what each haul unloads.
+
+    A spell is [name, start, end, liters], in hours. A haul is (minute, liters).
+    """
     corners = {ZERO, height} | {supply - head for head, _ in rows}
-    spells, levels = [], [level]
-    for hour, demand in enumerate(demands):
-        now, end = Decimal(hour), Decimal(hour + 1)
+    spells, levels, unloaded = [], [], []
+    stops = sorted({*range(0, 60 * len(demands) + 1, 60), *(minute for minute, _ in hauls)})
+    for stop, next_stop in zip(stops, stops[1:]):
+        for liters in (liters for minute, liters in hauls if minute == stop):
+            before, level = level, min(level + liters / area, height)
+            unloaded.append((level - before) * area)
+        if stop % 60 == 0:
+            levels.append(level)
+        now, end, demand = Decimal(stop) / 60, Decimal(next_stop) / 60, demands[stop // 60]
         while now < end:
             net = refill(rows, supply - level) - demand
             if (level == 0 and net < 0) or (level == height and net > 0):
-                if not spells or spells[-1][2] != now:
-                    spells.append(["Dry spell" if net < 0 else "Overflow", now, now, ZERO])
+                name = "Dry spell" if net < 0 else "Overflow"
+                if not spells or spells[-1][2] != now or spells[-1][0] != name:
+                    spells.append([name, now, now, ZERO])
                 spells[-1][2] = end
                 spells[-1][3] += abs(net) * (end - now)
                 break
@@ -62,8 +72,7 @@ def true_run(area, height, level, supply, rows, demands):
                 now, level = now + needed, corner
             else:
                 now, level = end, min(max(later, ZERO), height)
-        levels.append(level)
-    return spells, levels
+    return spells, levels + [level], unloaded
 
 
 def allowed(number):
@@ -87,6 +96,19 @@ def random_site(rng):
     for _ in range(5):
         demands += [allowed(rng.choice(rates) + TINY * rng.randint(-1, 1))] * rng.randint(1, 5)
     return side, height, allowed(height * rng.randint(0, 3) / 3), supply, rows, demands
+
+
+def random_hauls(rng, capacity, demands):
+    """Returns hauls in no order, from a drop to more than the tank holds."""
+    sizes = [capacity, capacity / 7, max(demands) / 3, TINY]
+    return [
+        (rng.randrange(0, 60 * len(demands), rng.choice([1, 20, 60])), max(allowed(size), TINY))
+        for size in rng.choices(sizes, k=rng.randint(1, 6))
+    ]
+
+
+def clock(minute):
+    return f"{minute // 1440 + 1} {minute // 60 % 24:02}:{minute % 60:02}"
 
 
 def printed_spells(report):
@@ -128,7 +150,16 @@ def check_readings(report, area, levels, rates, demands):
             assert abs(Decimal(shown) - true) <= Decimal("0.0501")
 
 
-def check_totals(report, spells, first_volume, last_volume, demands):
+def check_hauls(report, hauls, unloaded):
+    printed = re.findall(r"^Booked +day (\d+ \S+):00 +1 +(\S+) +(\S+)$", report, re.MULTILINE)
+    assert len(printed) == len(hauls)
+    for row, (minute, liters), fitted in zip(printed, sorted(hauls, key=lambda h: h[0]), unloaded):
+        assert row[0] == clock(minute)
+        assert abs(Decimal(row[1]) - liters) <= Decimal("0.0501")
+        assert abs(Decimal(row[2]) - fitted) <= Decimal("0.0501")
+
+
+def check_totals(report, spells, first_volume, last_volume, demands, unloaded):
     def lost(name):
         return sum(spell[3] for spell in spells if spell[0] == name)
 
@@ -141,9 +172,11 @@ def check_totals(report, spells, first_volume, last_volume, demands):
     assert abs(printed("Delivered") - delivered) <= Decimal("0.0501")
     assert abs(printed("Undelivered") - lost("Dry spell")) <= Decimal("0.1")
     assert abs(printed("Spilled") - lost("Overflow")) <= Decimal("0.1")
+    if unloaded:
+        assert abs(printed("Hauled in") - sum(unloaded)) <= Decimal("0.0501")
 
     # The inflow is measured, so it has the balance's tolerance as well as its rounding.
-    inflow = last_volume - first_volume + delivered + lost("Overflow")
+    inflow = last_volume - first_volume + delivered + lost("Overflow") - sum(unloaded)
     assert abs(printed("Flowed in") - inflow) <= Decimal("0.051") + (inflow + delivered) / 10**9
 
 
@@ -156,28 +189,49 @@ def check_verdict(report):
     )
 
 
-checked = 0
+def report_for(text, *options):
+    command = [os.environ["PROGRAM"], "-", *options]
+    run = subprocess.run(command, input=text, capture_output=True, text=True)
+    assert run.returncode == 0, f"{options}\n{text}{run.stderr}"
+    return run.stdout
+
+
+def haul_lines(hauls):
+    return "".join(f"haul {clock(minute)} {liters:f}\n" for minute, liters in hauls)
+
+
+def check_report(text, site, hauls):
+    """Returns how many spells were checked."""
+    area, _, level, supply, rows, demands = site
+    text += haul_lines(hauls)
+    report = report_for(text)
+    spells, levels, unloaded = true_run(*site, hauls)
+    rates = [refill(rows, supply - each) for each in levels]
+    try:
+        check_spells(report, spells)
+        check_readings(report, area, levels, rates, demands)
+        check_hauls(report, hauls, unloaded)
+        check_totals(report, spells, level * area, levels[-1] * area, demands, unloaded)
+        check_verdict(report)
+    except AssertionError:
+        print(f"{text}{report}")
+        raise
+    return len(spells)
+
+
+checked = checked_with_hauls = 0
 for seed in range(int(os.environ.get("SITES", 200))):
-    side, height, level, supply, rows, demands = random_site(random.Random(seed))
+    rng = random.Random(seed)
+    side, height, level, supply, rows, demands = random_site(rng)
     for text, area in footprints(side):
         text += f"height {height:f}\nstart_level {level:f}\nsupply_level {supply:f}\n"
         text += f"demand {' '.join(f'{each:f}' for each in demands)}\n"
         text += "".join(f"refill {head:f} {rate:f}\n" for head, rate in rows)
-        command = [os.environ["PROGRAM"], "-"]
-        run = subprocess.run(command, input=text, capture_output=True, text=True)
-        assert run.returncode == 0, f"{text}{run.stderr}"
-
-        spells, levels = true_run(area, height, level, supply, rows, demands)
-        rates = [refill(rows, supply - each) for each in levels]
-        try:
-            check_spells(run.stdout, spells)
-            check_readings(run.stdout, area, levels, rates, demands)
-            check_totals(run.stdout, spells, levels[0] * area, levels[-1] * area, demands)
-            check_verdict(run.stdout)
-        except AssertionError:
-            print(f"seed {seed}\n{text}{run.stdout}")
-            raise
-        checked += len(spells)
+        site = area, height, level, supply, rows, demands
+        hauls = random_hauls(rng, area * height, demands)
+        checked += check_report(text, site, [])
+        checked_with_hauls += check_report(text, site, hauls)
 
 assert checked >= 300, f"only {checked} spells were checked"
-print(f"{checked} spells match")
+assert checked_with_hauls >= 300, f"only {checked_with_hauls} spells were checked with hauls"
+print(f"{checked} spells match, and {checked_with_hauls} with hauls")
