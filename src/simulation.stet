@@ -1,6 +1,6 @@
 // Runs a site through its hours of demand. Times are in hours since the start.
 import ./real { Real }
-import ./site { Haul, Site }
+import ./site { Haul, Site, minutes_per_hour }
 import ./tank { Leg, State, Tank }
 
 // A haul, and the liters of it that went into the tank.
@@ -23,10 +23,10 @@ pub data Run { legs: List<TimedLeg> }
 
 pub spec fn TimedLeg.end(self) -> Int { @start.value() + @leg.hours.value() }
 
-// The legs fill the time from 0 to `end`, in order, with no gap or overlap.
-spec fn fill_time(legs: [TimedLeg], end: Int) -> Bool {
-  if legs.is_empty() { return end == 0 }
-  legs[0].start.value() == 0
+// The legs fill the time from `start` to `end`, in order, with no gap or overlap.
+spec fn fill_time(legs: [TimedLeg], start: Int, end: Int) -> Bool {
+  if legs.is_empty() { return end == start }
+  legs[0].start.value() == start
     and legs[legs.size - 1].end() == end
     and (every timed in legs { timed.leg.hours.value() >= 0 })
     and every at in 1..legs.size { legs[at].start.value() == legs[at - 1].end() }
@@ -75,11 +75,11 @@ spec fn TimedLeg.has_its_hours_demand(self, site: Site) -> Bool {
     and @leg.demand == site.demand[hour]
 }
 
-// The legs are a run of this site, from its start up to the time `end`.
-spec fn follow_site(legs: [TimedLeg], site: Site, end: Int) -> Bool {
+// The legs are a run of this site, from `initial` liters at the hour `first` up to the time `end`.
+spec fn follow_site(legs: [TimedLeg], site: Site, first: Int, initial: Int, end: Int) -> Bool {
   capacity = site.true_capacity()
-  fill_time(legs, end)
-    and carry_water(legs, site.true_start_volume())
+  fill_time(legs, first * real.one.value(), end)
+    and carry_water(legs, initial)
     and (every timed in legs { timed.has_its_hours_demand(site) })
     and (every timed in legs { timed.unloads_its_hauls(capacity) })
     and (every timed in legs { timed.leg.is_possible(capacity) })
@@ -113,14 +113,14 @@ spec fn TimedLeg.wanted(self) -> Int {
 }
 
 pub spec fn Run.is_of(self, site: Site) -> Bool {
-  follow_site(@legs, site, site.demand.size * real.one.value())
+  follow_site(@legs, site, 0, site.true_start_volume(), site.demand.size * real.one.value())
     and total_wanted(@legs) == total(site.demand) * real.one.value()
     and all_hauls(@legs) == site.hauls
 }
 
 // This is the water that's in the tank after these legs.
-spec fn leave(legs: [TimedLeg], site: Site, volume: Real) -> Bool {
-  last = legs.last() else return volume.value() == site.true_start_volume()
+spec fn leave(legs: [TimedLeg], initial: Real, volume: Real) -> Bool {
+  last = legs.last() else return volume == initial
   volume == last.leg.end_volume
 }
 
@@ -140,32 +140,54 @@ fn unload_due(tank: Tank, hauls: [Haul], now: Real, edit volume: Real) -> List<A
 pub fn simulate(site: Site) -> Run {
   claim result.is_of(site)
 
-  tank = Tank(site)
-  var legs = List<TimedLeg>(), volume = site.start_volume(), next_haul = 0
-  for hour, demand in site.demand {
-    invariant follow_site(legs, site, hour * real.one.value())
-    invariant total_wanted(legs) == total(site.demand[..hour]) * real.one.value()
-    invariant leave(legs, site, volume)
+  Run { legs: Simulator(site).run_hours(0, site.demand.size, site.start_volume()) }
+}
 
+pub type Simulator { pub readonly site: read Site, pub readonly tank: Tank }
+  claim @tank.capacity().value() == @site.true_capacity()
+  claim @tank.refill_when_empty() == @site.refill_when_empty()
+  claim @tank.refill_when_full() == @site.refill_when_full()
+
+pub fn Simulator.new(site: Site) -> Simulator { Simulator { site, tank: Tank(site) } }
+
+// Runs from the hour `first` up to the hour `end`. The tank holds `initial` before any haul that's
+// due at `first`.
+pub fn Simulator.run_hours(self, first: Int, end: Int, initial: Real) -> List<TimedLeg> {
+  require 0 <= first <= end <= @site.demand.size
+  claim follow_site(result, @site, first, initial.value(), end * real.one.value())
+  claim total_wanted(result) == total(@site.demand[first..end]) * real.one.value()
+  claim if first == 0 and end == @site.demand.size { all_hauls(result) == @site.hauls }
+
+  hauls = @site.hauls
+  var legs = List<TimedLeg>(), volume = copy initial
+  var next_haul = hauls.partition_point(haul => haul.minute < first * minutes_per_hour)
+  for hour in first..end {
+    invariant follow_site(legs, @site, first, initial.value(), hour * real.one.value())
+    invariant total_wanted(legs) == total(@site.demand[first..hour]) * real.one.value()
+    invariant leave(legs, initial, volume)
+
+    demand = @site.demand[hour]
     var hours_left = real.one
     while hours_left.sign() > 0 {
+      spec now = (hour + 1) * real.one.value() - hours_left.value()
+
       invariant 0 <= hours_left.value() <= real.one.value()
-      invariant follow_site(legs, site, (hour + 1) * real.one.value() - hours_left.value())
+      invariant follow_site(legs, @site, first, initial.value(), now)
       invariant total_wanted(legs) + demand.value() * hours_left.value()
-        == total(site.demand[..hour + 1]) * real.one.value()
-      invariant leave(legs, site, volume)
+        == total(@site.demand[first..hour + 1]) * real.one.value()
+      invariant leave(legs, initial, volume)
 
       start = real.whole(hour + 1).sub(hours_left)
-      arrivals = unload_due(tank, site.hauls[next_haul..], start, edit volume)
+      arrivals = unload_due(@tank, hauls[next_haul..], start, edit volume)
       next_haul += arrivals.size
 
       // A leg stops for the next haul.
       var limit = hours_left
-      if site.hauls.get(next_haul) is some(haul) { limit = limit.at_most(haul.time().sub(start)) }
-      leg = tank.next_leg(volume, demand, limit)
+      if hauls.get(next_haul) is some(haul) { limit = limit.at_most(haul.time().sub(start)) }
+      leg = @tank.next_leg(volume, demand, limit)
       next = TimedLeg { start, arrivals, leg }
       prove next.start.value() / real.one.value() == hour
-      prove next.has_its_hours_demand(site)
+      prove next.has_its_hours_demand(@site)
       prove next.wanted() + demand.value() * (hours_left.value() - leg.hours.value())
         == demand.value() * hours_left.value()
       legs.push(next)
@@ -174,7 +196,7 @@ pub fn simulate(site: Site) -> Run {
     }
   }
 
-  Run { legs }
+  legs
 }
 
 // No demand goes missing or is counted twice: each liter in the file is either delivered or
@@ -215,7 +237,7 @@ pub fn Run.arrivals(self) -> List<Arrival> { @legs.flat_map(timed => timed.arriv
 // Where two legs meet, this is the later one.
 pub fn Run.leg_at(self, hours: Real) -> read TimedLeg {
   claim every end: Real {
-    if fill_time(@legs, end.value()) and hours.value() <= end.value() {
+    if fill_time(@legs, 0, end.value()) and hours.value() <= end.value() {
       result.start.value() <= hours.value()
         and (hours.value() < result.end() or hours.value() == end.value())
     }

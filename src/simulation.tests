@@ -133,3 +133,13 @@ test "thirds of a liter add up to a tie, and the least that's short of one is a 
   expect spells_of("{start} 3500") == "dry 6041.379..7200 933.333"
   expect spells_of("{start} 3500.000000000001") == "dry 4800..4800 0, dry 6041.379..7200 933.333"
 }
+
+test "a run can be taken up at any hour, and no haul is missed or repeated" {
+  hauls = [haul(0, "50"), haul(59, "100"), haul(60, "200"), haul(140, "900")]
+  campground = cube("{sloping_supply}start_level 0.2\ndemand 1500 900 0").with_hauls(hauls)
+  simulator = Simulator(campground)
+  hour = each(1, 2)
+  before = simulator.run_hours(0, hour, campground.start_volume())
+  after = simulator.run_hours(hour, 3, before[before.size - 1].leg.end_volume)
+  expect before + after == simulate(campground).legs
+}
