@@ -9,8 +9,18 @@ pub type HourOfDay = Int where 0 <= it <= 23
 
 pub const minutes_per_hour = 60
 
+// A booked haul is one line of the file. A planned one is all the loads for one moment.
+pub type Source = booked | planned(loads: Int)
+
 // Water that comes by truck, this many minutes after the run's start.
-pub data Haul { minute: Int, liters: Real } where liters.sign() > 0
+pub data Haul { minute: Int, liters: Real, source: Source = :booked } where liters.sign() > 0
+
+pub fn Haul.planned_loads(self) -> Int {
+  match @source {
+    :booked => 0
+    :planned(loads) => loads
+  }
+}
 
 // In hours since the run's start, rounded down in the last place.
 pub spec fn Haul.true_time(self) -> Int { @minute * real.one.value() / 60 }

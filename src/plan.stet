@@ -1,0 +1,123 @@
+// Plans the loads to order, by trying them in the simulator.
+//
+// A load is put off for as long as the tank lasts without it. That takes the fewest in all, since
+// one that comes later never leaves less water: a fuller tank refills no faster, and spills sooner.
+import ./real { Real }
+import ./simulation { Simulator }
+import ./site { Haul, HourOfDay, Site, minutes_per_hour }
+
+pub type LoadSize = Int where 1 <= it <= 999_999_999, "must be from 1 to 999999999"
+
+// Both hours are included, and a `last` that's before `first` is on the next day.
+pub data Hours { first: HourOfDay, last: HourOfDay }
+
+pub const all_day = Hours { first: 0, last: 23 }
+
+pub data Truck { liters: LoadSize, hours: Hours = all_day }
+
+// Going round the clock from the truck's first hour, this hour of the run comes by its last.
+pub spec fn Truck.has_chance(self, site: Site, hour: Int) -> Bool {
+  (site.start_hour + hour + 24 - @hours.first) % 24 <= (@hours.last + 24 - @hours.first) % 24
+}
+
+fn Truck.can_come(self, site: Site, hour: Int) -> Bool {
+  claim if hour >= 0 { result == @has_chance(site, hour) }
+
+  Hours { first, last } = @hours
+  time = (site.start_hour + hour) % 24
+  if first <= last { first <= time <= last } else { time >= first or time <= last }
+}
+
+// The loads to order, or else when the tank runs dry even if it's filled at every chance.
+pub type Plan = order(List<Haul>) | hopeless(Real)
+
+// The haul is a whole number of the truck's loads, on an hour of the run when it can come.
+pub spec fn Truck.can_bring(self, site: Site, haul: Haul) -> Bool {
+  haul.source is :planned(loads)
+    and loads >= 1
+    and haul.liters.value() == loads * @liters * real.one.value()
+    and haul.minute % 60 == 0
+    and 0 <= haul.minute / 60 < site.demand.size
+    and @has_chance(site, haul.minute / 60)
+}
+
+pub fn make(site: Site, truck: Truck) -> Plan {
+  claim if result is :order(hauls) {
+    every haul in hauls { truck.can_bring(site, haul) }
+  }
+
+  simulator = Simulator(site)
+  var hauls = List<Haul>(), volume = site.start_volume(), hour = 0
+  while hour < site.demand.size {
+    var end = hour + 1
+    while end < site.demand.size and not truck.can_come(site, end) { end += 1 }
+
+    wait = Wait { simulator, truck, first: hour, end, volume }
+    (loads, outcome) = if truck.can_come(site, hour) {
+      wait.fewest_loads()
+    } else {
+      (0, wait.outcome(0))
+    }
+
+    // Every earlier wait was survived on less, so a tank that's always filled first runs dry here.
+    volume = match outcome {
+      :lasts(left) => left
+      :runs_dry(time) => return :hopeless(time)
+    }
+
+    if loads > 0 {
+      liters = truck.liters_in(loads)
+      hauls.push(Haul { minute: hour * minutes_per_hour, liters, source: :planned(loads) })
+    }
+
+    hour = end
+  }
+
+  :order(hauls)
+}
+
+fn Truck.liters_in(self, loads: Int) -> Real { real.whole(loads * @liters) }
+
+// The hours from `first` up to the truck's next chance or the run's end, and the water at `first`.
+type Wait { simulator: read Simulator, truck: Truck, first: Int, end: Int, volume: Real }
+
+// The water that's left at the end of a wait, or the time when its first dry spell starts.
+type Outcome = lasts(Real) | runs_dry(Real)
+
+// The loads go in before any haul that's booked for the same moment. That leaves the tank just as
+// full as the report's order does.
+fn Wait.outcome(self, loads: Int) -> Outcome {
+  unloaded = @simulator.tank.what_fits(@volume, @truck.liters_in(loads))
+  legs = @simulator.run_hours(@first, @end, @volume.add(unloaded))
+  if legs.first_where(timed => timed.leg.state == :dry) is some(dry) { return :runs_dry(dry.start) }
+  :lasts(legs[legs.size - 1].leg.end_volume)
+}
+
+// More loads than this can't help. These fill the tank, or bring all of the wait's demand, so if
+// the tank runs dry with them, it was full.
+fn Wait.plenty(self) -> Int {
+  var demand = real.zero
+  for liters in @simulator.site.demand[@first..@end] { demand = demand.add(liters) }
+  room = @simulator.tank.capacity().sub(@volume)
+  room.at_most(demand).div_int(@truck.liters).round() + 1
+}
+
+// Returns the fewest loads that last, or plenty if none do, and how the wait goes with them.
+fn Wait.fewest_loads(self) -> (Int, Outcome) {
+  claim result.0 >= 0 and result.1 == @outcome(result.0)
+  claim result.0 == 0 or @outcome(result.0 - 1) is :runs_dry(_)
+  claim result.1 is :lasts(_) or result.0 == @plenty()
+
+  unaided = @outcome(0)
+  if unaided is :lasts(_) { return (0, unaided) }
+
+  var too_few = 0, loads = @plenty(), outcome = @outcome(loads)
+  if outcome is :runs_dry(_) { return (loads, outcome) }
+  while loads - too_few > 1 {
+    middle = (too_few + loads) / 2
+    tried = @outcome(middle)
+    if tried is :lasts(_) { (loads, outcome) = (middle, tried) } else { too_few = middle }
+  }
+
+  (loads, outcome)
+}
