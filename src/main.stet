@@ -1,11 +1,13 @@
-// watertank FILE [--every TIME]
+// watertank FILE [--every TIME] [--truck LITERS [--truck-hours FIRST-LAST]]
 //
-// Reads a site from the file, simulates its tank, and prints a report.
+// Reads a site from the file, plans any loads, simulates its tank, and prints a report.
 import cli
 import io
 import system
 import ./balance
 import ./history
+import ./plan
+import ./real { Real }
 import ./report
 import ./simulation
 import ./site
@@ -21,20 +23,38 @@ import ./site
 //   refill HEAD RATE      meters and liters an hour, on a line for each row of the table
 //   hours COUNT           optional; the file is refused unless demand has this many numbers
 //   demand LITERS...      a number for each hour, on as many lines as you like
-//   haul DAY HH:MM LITERS a load that you've booked, by the report's clock; any number, in any order
+//   haul DAY HH:MM LITERS a load that you've booked, by the report's clock; as many as you like
 //
-// A load goes in all at once, and what doesn't fit stays on the truck. A haul may be at the run's
-// start, but not at its end, and hauls at the same time unload in the file's order.
+// A haul may be at the run's start, but not before it, or at or after its end. Hauls may be in any
+// order, and those at the same time unload in the file's order. A load goes in all at once, and
+// what doesn't fit stays on the truck. It ends a dry spell, and may start an overflow. A reading
+// at that moment is from after unloading, and "Stored at the start" is from before. The report
+// lists the Liters that each haul brings and what's Unloaded, which the totals add up as Hauled in.
+//
+// --truck plans loads on top of those booked. The truck can come on the hour, including the run's
+// start but not its end. Each time, after any booked haul, it brings the fewest loads that get the
+// tank to its next chance or the run's end. The report shows the run with those loads, and says
+// how many to order. If no plan can make the tank last, the report is as without --truck, and adds
+// when it would run dry even if it were topped up at every chance.
+//
+// A plan leaves no margin: with a late truck or a little more demand, the tank can run dry.
 data Options {
   file: cli.FileOrDash,
-  interval: Interval = 1h,  // the time between readings, such as 15m
-}
+  interval: Interval = 1h,   // the time between readings, such as 15m
+  truck: plan.LoadSize?,     // plan loads of this size, a whole number from 1 to 999999999
+  truck_hours: plan.Hours?,  // when it can come: 8-17 is 08:00 through 17:00, 22-5 is overnight
+} where truck_hours is none or truck is not none, "--truck-hours needs --truck"
 
 type Interval = Duration
   where it >= 1s and it.micros() % 1_000_000 == 0,
     "must be a whole number of seconds, and at least 1s"
 
-Options is cli.Cli { file as "FILE", interval as "--every TIME" }
+Options is cli.Cli {
+  file as "FILE",
+  interval as "--every TIME",
+  truck as "--truck LITERS",
+  truck_hours as "--truck-hours FIRST-LAST"
+}
 
 table Exit    | code: u8 {
   unbalanced  | 1
@@ -48,9 +68,13 @@ type Failure { exit: Exit, message: Text }
 claim before io.with_stdout(_) { balance.audit returned _ }
 claim never uses Stdout except [io.with_stdout, cli.read, cli.report]
 
-// What's reported is a run of the site that was read.
-claim before print_report(campground, run, _) {
-  run.is_of(campground) and read_site returned campground
+// What's reported is a run of the site that was read, with nothing added but a plan's loads.
+claim before print_report(campground, run, _, _) {
+  run.is_of(campground) and any read_site(_) returned as_read {
+    campground == as_read or any plan.make(planned_for, _) returned made {
+      planned_for == as_read and made is :order(hauls) and campground.adds_hauls(as_read, hauls)
+    }
+  }
 }
 
 fn read_site(file: cli.FileOrDash) -> site.Site {
@@ -65,7 +89,12 @@ fn read_site(file: cli.FileOrDash) -> site.Site {
   }
 }
 
-fn print_report(campground: site.Site, run: simulation.Run, interval: Interval) {
+fn print_report(
+  campground: site.Site,
+  run: simulation.Run,
+  interval: Interval,
+  dry_if_topped_up: Real? = none,
+) {
   claim before io.with_stdout(_) { balance.audit(campground, run) returned _ }
 
   // The report ends with the run's own spells and totals, and then the verdict.
@@ -77,7 +106,7 @@ fn print_report(campground: site.Site, run: simulation.Run, interval: Interval) 
   claim if succeeds {
     any report.spell_table(_, _) returned spells {
       any report.totals_table(_, _) returned totals {
-        any report.verdict(_, _) returned verdict {
+        any report.verdict(_, _, _) returned verdict {
           io.printed() is some(out) and out.ends_with("\n{spells}\n{totals}\n{verdict}")
         }
       }
@@ -85,7 +114,7 @@ fn print_report(campground: site.Site, run: simulation.Run, interval: Interval) 
   }
 
   // The manager is told that the tank lasts just when nothing went undelivered.
-  claim every report.verdict(_, _) returned verdict {
+  claim every report.verdict(_, _, _) returned verdict {
     if run.is_of(campground) {
       report.says_it_lasts(verdict) == (simulation.total_undelivered(run.legs) == 0)
     }
@@ -107,15 +136,23 @@ fn print_report(campground: site.Site, run: simulation.Run, interval: Interval) 
     if not campground.hauls.is_empty() { add("\n{report.haul_table(campground, run.arrivals())}") }
     add("\n{report.spell_table(campground, spells)}")
     add("\n{report.totals_table(campground, ledger)}")
-    add("\n{report.verdict(campground, spells)}")
+    add("\n{report.verdict(campground, spells, dry_if_topped_up)}")
   }) catch e {
     fail Failure { exit: :lost_output, message: "the output is incomplete: {e}" }
   }
 }
 
 fn simulate_file(options: Options) {
-  campground = read_site(options.file)
-  print_report(campground, simulation.simulate(campground), options.interval)
+  var campground = read_site(options.file), dry_if_topped_up: Real? = none
+  if options.truck is some(liters) {
+    truck = plan.Truck { liters, hours: options.truck_hours else plan.all_day }
+    match plan.make(campground, truck) {
+      :order(hauls) => campground = campground.with_hauls(hauls)
+      :hopeless(time) => dry_if_topped_up = time
+    }
+  }
+
+  print_report(campground, simulation.simulate(campground), options.interval, dry_if_topped_up)
 }
 
 fn main() -> u8 {

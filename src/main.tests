@@ -106,6 +106,7 @@ test "bad input is explained" with scenarios {
     expect run_command("--help").stdout.contains("refill HEAD RATE")
     expect run_command("--help").stdout.contains("hours COUNT")
     expect run_command("--help").stdout.contains("haul DAY HH:MM LITERS")
+    expect run_command("--help").stdout.contains("A plan leaves no margin")
   })
 }
 
@@ -353,5 +354,183 @@ test "a haul at the run's end gives no report" with scenarios {
       "-, line 10: a haul must be at or after the run's start, day 1 22:00:00, and before its end, "
         + "day 2 00:00:00"
     )
+  })
+}
+
+test "a plan for the weekend" with scenarios {
+  expected = """
+    Time            Level m  Stored L  Refill L/h  Demand L/h
+    day 1 12:00:00    1.500    4712.4       350.0       100.0  |#################   |
+    day 2 00:00:00    1.302    4089.0       373.8        40.0  |##############      |
+    day 2 12:00:00    0.667    2095.0       440.0       600.0  |#######             |
+    day 3 00:00:00    0.382    1201.6       465.6        40.0  |####                |
+    day 3 12:00:00    0.852    2675.4       423.4       300.0  |#########           |
+    day 3 18:00:00    1.362    4277.8       366.6        50.0  |###############     |
+
+    Haul     Arrives         Loads  Liters  Unloaded
+    Planned  day 2 17:00:00      1  3000.0    3000.0
+    Planned  day 3 10:00:00      1  3000.0    3000.0
+
+    Event     Starts          Ends              Lasts  Liters
+    Overflow  day 2 04:58:14  day 2 06:00:00  1:01:46   172.1  spilled
+
+    Totals                Liters
+    Stored at the start   4712.4
+    Flowed in            21487.5
+    Hauled in             6000.0
+    Delivered            27750.0
+    Spilled                172.1
+    Stored at the end     4277.8
+    Undelivered              0.0
+    The volume balance holds: it's off by 0.000000 L, and 0.001055 L is allowed.
+
+    The tank lasts if you order 2 loads.
+
+    """
+  input = "diameter 2\nheight 1.8\nstart_level 1.5\nsupply_level 3\nstart_hour 12\n"
+    + "refill 1 290\nrefill 2 410\nrefill 3 500\nhours 54\n"
+    + "demand 100 100 150 250 400 600 800 900 700 500 250 100\n"
+    + "demand 40 20 20 20 40 150 600 1300 1600 1200 700 500\n"
+    + "demand 600 500 400 450 700 1200 1600 1500 1100 700 350 120\n"
+    + "demand 40 20 20 20 40 150 600 1300 1700 1400 900 500\n"
+    + "demand 300 200 100 100 50 50\n"
+  with_tool(() => {
+    expect run_command("- --every 12h --truck 3000 --truck-hours 8-17", input)
+      == CommandResult { stdout: expected }
+  })
+}
+
+test "planned loads go on top of those booked" with scenarios {
+  expected = """
+    Time            Level m  Stored L  Refill L/h  Demand L/h
+    day 1 22:00:00    0.500     500.0       300.0       600.0  |##########          |
+    day 1 23:00:00    0.450     450.0       300.0       700.0  |#########           |
+    day 2 00:00:00    0.050      50.0       300.0       300.0  |#                   |
+    day 2 01:00:00    0.900     900.0       300.0       700.0  |##################  |
+    day 2 02:00:00    0.500     500.0       300.0       900.0  |##########          |
+    day 2 03:00:00    0.300     300.0       300.0       500.0  |######              |
+    day 2 04:00:00    0.100     100.0       300.0       500.0  |##                  |
+
+    Haul     Arrives         Loads  Liters  Unloaded
+    Planned  day 1 23:00:00      1   250.0     250.0
+    Booked   day 2 01:00:00      1   100.0     100.0
+    Planned  day 2 01:00:00      3   750.0     750.0
+    Booked   day 2 02:30:00      1   400.0     400.0
+
+    No dry spells or overflows.
+
+    Totals               Liters
+    Stored at the start   500.0
+    Flowed in            1800.0
+    Hauled in            1500.0
+    Delivered            3700.0
+    Spilled                 0.0
+    Stored at the end     100.0
+    Undelivered             0.0
+    The volume balance holds: it's off by 0.000000 L, and 0.001007 L is allowed.
+
+    The tank lasts if you order 4 loads.
+
+    """
+  input = "{cube_size}start_level 0.5\n{flat_supply}start_hour 22\n"
+    + "haul 2 02:30 400\nhaul 2 01:00 100\ndemand 600 700 300 700 900 500\n"
+  with_tool(() => {
+    expect run_command("- --truck 250 --truck-hours 23-1", input)
+      == CommandResult { stdout: expected }
+  })
+}
+
+test "a plan of one load" with scenarios {
+  expected = """
+    Time            Level m  Stored L  Refill L/h  Demand L/h
+    day 1 00:00:00    0.200     200.0       300.0       400.0  |####                |
+    day 1 01:00:00    0.600     600.0       300.0       900.0  |############        |
+    day 1 02:00:00    0.000       0.0       300.0       900.0  |                    |
+
+    Haul     Arrives         Loads  Liters  Unloaded
+    Planned  day 1 01:00:00      1   500.0     500.0
+
+    No dry spells or overflows.
+
+    Totals               Liters
+    Stored at the start   200.0
+    Flowed in             600.0
+    Hauled in             500.0
+    Delivered            1300.0
+    Spilled                 0.0
+    Stored at the end       0.0
+    Undelivered             0.0
+    The volume balance holds: it's off by 0.000000 L, and 0.001002 L is allowed.
+
+    The tank lasts if you order 1 load.
+
+    """
+  input = "{cube_size}start_level 0.2\n{flat_supply}demand 400 900\n"
+  with_tool(() => {
+    expect run_command("- --truck 500", input) == CommandResult { stdout: expected }
+  })
+}
+
+test "a tank that no plan can save" with scenarios {
+  expected = """
+    Time            Level m  Stored L  Refill L/h  Demand L/h
+    day 1 16:00:00    0.500     500.0       300.0       600.0  |##########          |
+    day 1 17:00:00    0.200     200.0       300.0       700.0  |####                |
+    day 1 18:00:00    0.000       0.0       300.0       700.0  |                    | dry
+    day 1 19:00:00    0.000       0.0       300.0       700.0  |                    | dry
+    day 1 20:00:00    0.000       0.0       300.0       700.0  |                    | dry
+
+    Event      Starts          Ends              Lasts  Liters
+    Dry spell  day 1 17:30:00  day 1 20:00:00  2:30:00  1000.0  undelivered, and still going when the run ends
+
+    Totals               Liters
+    Stored at the start   500.0
+    Flowed in            1200.0
+    Delivered            1700.0
+    Spilled                 0.0
+    Stored at the end       0.0
+    Undelivered          1000.0
+    The volume balance holds: it's off by 0.000000 L, and 0.001003 L is allowed.
+
+    The tank doesn't last: it first runs dry on day 1 17:30:00.
+    Even topped up whenever the truck can come, it runs dry on day 1 19:30:00.
+
+    """
+  input = "{cube_size}start_level 0.5\n{flat_supply}start_hour 16\ndemand 600 700 700 700\n"
+  with_tool(() => {
+    expect run_command("- --truck 3000 --truck-hours 8-17", input)
+      == CommandResult { stdout: expected }
+  })
+}
+
+test "a truck that isn't needed changes nothing, and one that's no use adds a line" with scenarios {
+  start = "{cube_size}{steady_supply}start_level 0.5\n{each("", "haul 1 00:10 50\n")}demand"
+  with_tool(() => {
+    expect run_command("- --truck 5", "{start} 1100") == run_command("-", "{start} 1100")
+    expect run_command("- --truck 5", "{start} 1400 2600").stdout
+      == run_command("-", "{start} 1400 2600").stdout
+        + "Even topped up whenever the truck can come, it runs dry on day 1 01:30:00.\n"
+  })
+}
+
+test "bad truck options are refused" with scenarios {
+  (options, reason) = each(
+    ("--truck {each("0", "-1", "1000000000")}", "must be from 1 to 999999999"),
+    ("--truck {each("2.5", "3,000", "x")}", "--truck has to be an integer"),
+    ("--truck-hours 8-17", "--truck-hours needs --truck"),
+  )
+  with_tool(() => {
+    refused = run_command("busy {options}")
+    expect refused.exit_code == 2 and refused.stdout == "" and refused.stderr.contains(reason)
+  })
+}
+
+test "the truck's hours are two, from 0 to 23" with scenarios {
+  hours =
+    each("8", "8-", "-17", "8-24", "24-8", "8-17-20", "8--17", "+8-17", "8.5-17", "8:00-17:00")
+  with_tool(() => {
+    refused = run_command("busy --truck 5 --truck-hours={hours}")
+    expect refused.exit_code == 2 and refused.stderr.contains("must be two hours from 0 to 23")
+    expect run_command("busy --truck 999999999 --truck-hours 00-23").exit_code == 0
   })
 }

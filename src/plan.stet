@@ -11,6 +11,21 @@ pub type LoadSize = Int where 1 <= it <= 999_999_999, "must be from 1 to 9999999
 // Both hours are included, and a `last` that's before `first` is on the next day.
 pub data Hours { first: HourOfDay, last: HourOfDay }
 
+pub Hours is Shown {
+  fn text(self) -> Text { "{@first}-{@last}" }
+}
+
+pub Hours is FromText {
+  misfit = "must be two hours from 0 to 23, as in 8-17"
+
+  fn read(text: Str) -> Hours? {
+    (first, some(last)) = text.cut('-') else return none
+    Hours { first: try parse_hour(first), last: try parse_hour(last) }
+  }
+}
+
+fn parse_hour(digits: Str) -> HourOfDay? { HourOfDay.of(try digits.parse_digits(10)) }
+
 pub const all_day = Hours { first: 0, last: 23 }
 
 pub data Truck { liters: LoadSize, hours: Hours = all_day }

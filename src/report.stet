@@ -2,17 +2,22 @@
 import unicode
 import ./balance { Imbalance, Ledger }
 import ./display
-import ./real
+import ./real { Real }
 import ./simulation { Arrival, Spell }
 import ./site { Site }
 
 pub fn haul_table(site: Site, arrivals: [Arrival]) -> Text {
   var rows: List<List<Text>> = [["Haul", "Arrives", "Loads", "Liters", "Unloaded"]]
   for Arrival { haul, unloaded } in arrivals {
+    (source, loads) = match haul.source {
+      :booked => ("Booked", 1)
+      :planned(count) => ("Planned", count)
+    }
+
     rows.push([
-      "Booked",
+      source,
       display.clock(site, display.nearest_second(haul.time())),
-      "1",
+      "{loads}",
       haul.liters.to_fixed(1),
       unloaded.to_fixed(1),
     ])
@@ -79,12 +84,22 @@ pub spec fn says_it_lasts(verdict: Str) -> Bool {
   verdict.starts_with("The tank lasts")
 }
 
-// Answers the question that the manager came with.
-pub fn verdict(site: Site, spells: [Spell]) -> Text {
+// Answers the question that the manager came with. The time is given if no plan can save the tank.
+pub fn verdict(site: Site, spells: [Spell], dry_if_topped_up: Real? = none) -> Text {
   claim says_it_lasts(result) == not simulation.has_dry_spell(spells)
 
-  first = spells.first_where(spell => spell.state == :dry)
-    else return "The tank lasts: all of the demand is met.\n"
+  first = spells.first_where(spell => spell.state == :dry) else {
+    loads = site.hauls.sum(haul => haul.planned_loads())
+    if loads == 0 { return "The tank lasts: all of the demand is met.\n" }
+    return "The tank lasts if you order {loads} {if loads == 1 { "load" } else { "loads" }}.\n"
+  }
+
   when = display.clock(site, display.nearest_second(first.start))
-  "The tank doesn't last: it first runs dry on {when}.\n"
+  var text = "The tank doesn't last: it first runs dry on {when}.\n"
+  if dry_if_topped_up is some(time) {
+    even_then = display.clock(site, display.nearest_second(time))
+    text.add("Even topped up whenever the truck can come, it runs dry on {even_then}.\n")
+  }
+
+  text
 }

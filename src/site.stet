@@ -45,11 +45,25 @@ pub data Site {
   where hauls.all(haul => 0 <= haul.minute < demand.size * minutes_per_hour),
     every at in 1..hauls.size { hauls[at - 1].minute <= hauls[at].minute }
 
+// This site is the other one with these hauls as well, and no other change.
+pub spec fn Site.adds_hauls(self, other: Site, more: [Haul]) -> Bool {
+  @footprint == other.footprint
+    and @height == other.height
+    and @start_level == other.start_level
+    and @supply_level == other.supply_level
+    and @start_hour == other.start_hour
+    and @refill == other.refill
+    and @demand == other.demand
+    and is_permutation(@hauls, other.hauls + more)
+}
+
 // Hauls at the same time keep their order, and follow any that the site has already.
 pub fn Site.with_hauls(take self, more: [Haul]) -> Site {
+  claim result.adds_hauls(old self, more)
+
   var hauls = @hauls + more
   hauls.sort_by_int(haul => haul.minute)
-  Site { ..self, hauls }
+  Site { ..self, hauls }  // allow(slow-guard): it costs less than the sort.
 }
 
 pub data Mistake { line_number: Int? = none, message: Text }
