@@ -1,5 +1,5 @@
 #!/usr/bin/env python3
-"""Checks the printed events, readings, totals and verdict of extreme sites.
+"""Checks the printed events, readings, totals, verdict and plan of extreme sites.
 
 The reference has 250 digits. A model that takes steps can't follow these: the tanks run from specks
 to seas, and the demand is often within 1e-12 of the refill at the floor or the rim.
@@ -8,6 +8,7 @@ import os
 import random
 import re
 import subprocess
+from collections import Counter
 from decimal import Decimal, getcontext
 
 getcontext().prec = 250
@@ -219,19 +220,80 @@ def check_report(text, site, hauls):
     return len(spells)
 
 
+def first_dry(site, hauls):
+    """Returns the hours until the first dry spell, or infinity if there's none."""
+    starts = (spell[1] for spell in true_run(*site, hauls)[0] if spell[0] == "Dry spell")
+    return next(starts, Decimal("Infinity"))
+
+
+def check_plan(text, site, booked, size, first, last):
+    """Holds a plan to the rule, one order at a time. Returns which kind of answer it was."""
+    area, height, *_, demands = site
+    text += haul_lines(booked)
+    report = report_for(text, "--truck", str(size), "--truck-hours", f"{first}-{last}")
+    context = f"--truck {size} --truck-hours {first}-{last}\n{text}{report}"
+    times_of_day = [hour % 24 for hour in range(first, last + 1 + 24 * (last < first))]
+    chances = [hour for hour in range(len(demands)) if hour % 24 in times_of_day]
+
+    if first_dry(site, booked).is_infinite():
+        assert report == report_for(text), context
+        return "not needed"
+
+    topped_up = first_dry(site, booked + [(60 * hour, area * height) for hour in chances])
+    if topped_up.is_finite():
+        plain, when = report.split("Even topped up whenever the truck can come, it runs dry on ")
+        day, hour, minute, second = map(int, re.findall(r"\d+", when))
+        seconds = (((day - 1) * 24 + hour) * 60 + minute) * 60 + second
+        assert plain == report_for(text), context
+        assert abs(seconds - topped_up * 3600) <= Decimal("0.501"), context
+        return "hopeless"
+
+    hauls, total = list(booked), 0
+    for day, hour, loads in re.findall(r"^Planned +day (\d+) (\d+):00:00 +(\d+)", report, re.M):
+        hour, loads = (int(day) - 1) * 24 + int(hour), int(loads)
+        next_chance = (chances + [len(demands)])[chances.index(hour) + 1]
+        one_fewer = hauls + [(60 * hour, Decimal((loads - 1) * size))]
+        assert hour <= first_dry(site, one_fewer) < next_chance, context
+        hauls.append((60 * hour, Decimal(loads * size)))
+        total += loads
+    assert first_dry(site, hauls).is_infinite(), context
+    assert report.endswith(f"lasts if you order {total} load{'s' * (total != 1)}.\n"), context
+    return "planned"
+
+
+def site_file(footprint, site):
+    _, height, level, supply, rows, demands = site
+    return (
+        f"{footprint}height {height:f}\nstart_level {level:f}\nsupply_level {supply:f}\n"
+        + f"demand {' '.join(f'{each:f}' for each in demands)}\n"
+        + "".join(f"refill {head:f} {rate:f}\n" for head, rate in rows)
+    )
+
+
 checked = checked_with_hauls = 0
+plans = Counter()
 for seed in range(int(os.environ.get("SITES", 200))):
     rng = random.Random(seed)
     side, height, level, supply, rows, demands = random_site(rng)
-    for text, area in footprints(side):
-        text += f"height {height:f}\nstart_level {level:f}\nsupply_level {supply:f}\n"
-        text += f"demand {' '.join(f'{each:f}' for each in demands)}\n"
-        text += "".join(f"refill {head:f} {rate:f}\n" for head, rate in rows)
+    for footprint, area in footprints(side):
         site = area, height, level, supply, rows, demands
-        hauls = random_hauls(rng, area * height, demands)
+        text = site_file(footprint, site)
         checked += check_report(text, site, [])
-        checked_with_hauls += check_report(text, site, hauls)
+        checked_with_hauls += check_report(text, site, random_hauls(rng, area * height, demands))
+
+    # Few of those sites need a truck, so plans also get one that drains in a few hours.
+    footprint, area = rng.choice(footprints(side))
+    quarter = area * height / 4
+    slow_rows = [(head, allowed(quarter * rate / rows[-1][1])) for head, rate in rows]
+    thirsty = [allowed(quarter * rng.randint(0, 3)) for _ in range(8)]
+    for table, wanted in (rows, demands), (slow_rows, thirsty):
+        site = area, height, level, supply, table, wanted
+        booked = rng.choice([[], random_hauls(rng, area * height, wanted)])
+        size = min(max(int(area * height / rng.choice([1, 3, 1000])), 1), 999999999)
+        hours = rng.choice([(0, 23), (rng.randrange(8), rng.randrange(8))])
+        plans[check_plan(site_file(footprint, site), site, booked, size, *hours)] += 1
 
 assert checked >= 300, f"only {checked} spells were checked"
 assert checked_with_hauls >= 300, f"only {checked_with_hauls} spells were checked with hauls"
-print(f"{checked} spells match, and {checked_with_hauls} with hauls")
+assert len(plans) == 3 and min(plans.values()) >= 30, plans
+print(f"{checked} spells match, and {checked_with_hauls} with hauls; plans: {dict(plans)}")

@@ -1,5 +1,6 @@
 #!/bin/sh
-# Runs ten years of demand, two tables of 20,000 rows, and a weekend with a reading every second.
+# Runs ten years of demand, two tables of 20,000 rows, a weekend with a reading every second, and a
+# year's plan in loads of one liter.
 set -eu
 weekend="$(dirname "$0")/../examples/weekend.txt"
 
@@ -29,3 +30,15 @@ grep -q '^Overflow  day 1 02:30:00  day 1 03:00:00  0:30:00   400.0  spilled' ou
 
 "$PROGRAM" "$weekend" --every 1s > out
 test "$(grep -c '^day' out)" -eq $((54 * 3600 + 1))
+
+# Booking each of the year's half a million loads gives the run that was planned.
+awk '/^hours/ { $2 *= 163 } { print } /^demand/ { demand = demand $0 "\n" }
+  END { for (i = 1; i < 163; i++) printf "%s", demand }' "$weekend" > year
+"$PROGRAM" year --truck 1 > planned.out
+awk '/^Planned/ { for (i = 0; i < $5; i++) print "haul", $3, substr($4, 1, 5), 1 }' \
+  planned.out >> year
+grep -qx "The tank lasts if you order $(grep -c '^haul' year) loads." planned.out
+"$PROGRAM" year > booked.out
+grep -qx 'The tank lasts: all of the demand is met.' booked.out
+grep -Ev '^(Haul  |Planned|The tank lasts)' planned.out > planned.rest
+grep -Ev '^(Haul  |Booked|The tank lasts)' booked.out | diff planned.rest -

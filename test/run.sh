@@ -25,6 +25,9 @@ expect_text out 'Dry spell  day 2 18:50:20  day 2 22:00:00  3:09:40  1977.1  und
 expect_text out 'Dry spell  day 3 09:41:56  day 3 11:00:00  1:18:04   671.0  undelivered'
 expect_text out "The tank doesn't last"
 
+expect_exit 0 "$PROGRAM" "$weekend" --truck 3000 --truck-hours 8-17
+expect_text out 'The tank lasts if you order 2 loads.'
+
 # The example says how many hours it has, so it isn't said to last when its demand is damaged.
 sed '/# Friday/q' "$weekend" > friday
 expect_exit 2 "$PROGRAM" friday
