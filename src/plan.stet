@@ -120,8 +120,10 @@ fn Wait.plenty(self) -> Int {
 // Returns the fewest loads that last, or plenty if none do, and how the wait goes with them.
 fn Wait.fewest_loads(self) -> (Int, Outcome) {
   claim result.0 >= 0 and result.1 == @outcome(result.0)
-  claim result.0 == 0 or @outcome(result.0 - 1) is :runs_dry(_)
-  claim result.1 is :lasts(_) or result.0 == @plenty()
+  claim match result.1 {
+    :lasts(_) => result.0 == 0 or @outcome(result.0 - 1) is :runs_dry(_)
+    :runs_dry(_) => result.0 == @plenty()
+  }
 
   unaided = @outcome(0)
   if unaided is :lasts(_) { return (0, unaided) }

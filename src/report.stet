@@ -95,11 +95,11 @@ pub fn verdict(site: Site, spells: [Spell], dry_if_topped_up: Real? = none) -> T
   }
 
   when = display.clock(site, display.nearest_second(first.start))
-  var text = "The tank doesn't last: it first runs dry on {when}.\n"
-  if dry_if_topped_up is some(time) {
-    even_then = display.clock(site, display.nearest_second(time))
-    text.add("Even topped up whenever the truck can come, it runs dry on {even_then}.\n")
-  }
+  last_line = if dry_if_topped_up is some(time) { even_topped_up(site, time) } else { "" }
+  "The tank doesn't last: it first runs dry on {when}.\n{last_line}"
+}
 
-  text
+fn even_topped_up(site: Site, runs_dry: Real) -> Text {
+  when = display.clock(site, display.nearest_second(runs_dry))
+  "Even topped up whenever the truck can come, it runs dry on {when}.\n"
 }

@@ -124,10 +124,34 @@ spec fn leave(legs: [TimedLeg], initial: Real, volume: Real) -> Bool {
   volume == last.leg.end_volume
 }
 
+// No haul has been left behind by this time.
+spec fn are_to_come(hauls: [Haul], now: Int) -> Bool {
+  every haul in hauls { now <= haul.true_time() }
+}
+
+proof fn hauls_come_in_order(site: Site, from: Int) {
+  require 0 <= from <= site.hauls.size
+  decreases site.hauls.size - from
+  claim from == site.hauls.size or are_to_come(site.hauls[from..], site.hauls[from].true_time())
+
+  if from < site.hauls.size { hauls_come_in_order(site, from + 1) }
+}
+
 // Unloads the first few of these hauls, which are those that are due by `now`.
 fn unload_due(tank: Tank, hauls: [Haul], now: Real, edit volume: Real) -> List<Arrival> {
+  claim result.size <= hauls.size and result.map(arrival => arrival.haul) == hauls[..result.size]
+  claim every arrival in result { arrival.haul.true_time() <= now.value() }
+  claim result.size == hauls.size or now.value() < hauls[result.size].true_time()
+  claim volume.value() == (old volume).value() + total_unloaded(result)
+  claim take_turns(result, tank.capacity().value() - (old volume).value())
+
   var arrivals = List<Arrival>()
-  for haul in hauls {
+  for at, haul in hauls {
+    invariant arrivals.size == at and arrivals.map(arrival => arrival.haul) == hauls[..at]
+    invariant every arrival in arrivals { arrival.haul.true_time() <= now.value() }
+    invariant volume.value() == (old volume).value() + total_unloaded(arrivals)
+    invariant take_turns(arrivals, tank.capacity().value() - (old volume).value())
+
     if now.is_below(haul.time()) { break }
     unloaded = tank.what_fits(volume, haul.liters)
     volume = volume.add(unloaded)
@@ -165,6 +189,9 @@ pub fn Simulator.run_hours(self, first: Int, end: Int, initial: Real) -> List<Ti
     invariant follow_site(legs, @site, first, initial.value(), hour * real.one.value())
     invariant total_wanted(legs) == total(@site.demand[first..hour]) * real.one.value()
     invariant leave(legs, initial, volume)
+    invariant 0 <= next_haul <= hauls.size
+    invariant are_to_come(hauls[next_haul..], hour * real.one.value())
+    invariant first != 0 or all_hauls(legs) == hauls[..next_haul]
 
     demand = @site.demand[hour]
     var hours_left = real.one
@@ -176,10 +203,15 @@ pub fn Simulator.run_hours(self, first: Int, end: Int, initial: Real) -> List<Ti
       invariant total_wanted(legs) + demand.value() * hours_left.value()
         == total(@site.demand[first..hour + 1]) * real.one.value()
       invariant leave(legs, initial, volume)
+      invariant 0 <= next_haul <= hauls.size
+      invariant are_to_come(hauls[next_haul..], now)
+      invariant first != 0 or all_hauls(legs) == hauls[..next_haul]
 
       start = real.whole(hour + 1).sub(hours_left)
       arrivals = unload_due(@tank, hauls[next_haul..], start, edit volume)
+      prove every arrival in arrivals { arrival.haul.true_time() == start.value() }
       next_haul += arrivals.size
+      proof hauls_come_in_order(@site, next_haul)
 
       // A leg stops for the next haul.
       var limit = hours_left
@@ -190,10 +222,16 @@ pub fn Simulator.run_hours(self, first: Int, end: Int, initial: Real) -> List<Ti
       prove next.has_its_hours_demand(@site)
       prove next.wanted() + demand.value() * (hours_left.value() - leg.hours.value())
         == demand.value() * hours_left.value()
+      prove next.unloads_its_hauls(@site.true_capacity())
       legs.push(next)
       volume = leg.end_volume
       hours_left = hours_left.sub(leg.hours)
     }
+  }
+
+  // Every haul is due before the run's end, so none is left over.
+  prove if next_haul < hauls.size {
+    end * real.one.value() <= hauls[next_haul].true_time() < @site.demand.size * real.one.value()
   }
 
   legs
@@ -220,6 +258,17 @@ proof fn legs_account_for_demand(legs: [TimedLeg]) {
       (last.leg.true_delivered() + last.leg.true_undelivered()) * real.one.value() - last.wanted()
     ).abs() <= 2 * real.one.value()
   }
+}
+
+// No load overfills the tank, even for a moment, or takes water out of it, and none is left on the
+// truck while there's room for it.
+pub proof fn loads_stay_within_the_tank(run: Run, site: Site, timed: TimedLeg, at: Int) {
+  require run.is_of(site), run.legs.has(timed), 0 <= at < timed.arrivals.size
+
+  spec arrival = timed.arrivals[at]
+  spec stored = timed.found() + total_unloaded(timed.arrivals[..at + 1])
+  claim arrival.unloaded.value() >= 0 and stored <= site.true_capacity()
+  claim arrival.unloaded.value() == arrival.haul.liters.value() or stored == site.true_capacity()
 }
 
 // A tank is never said to run dry if, when empty, its supply keeps up with every hour's demand.

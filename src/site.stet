@@ -143,7 +143,7 @@ table Setting  | may_be_zero: Bool {
 }
 
 // A haul as its line gives it, in minutes since the midnight that begins day 1.
-type Booking { line_number: Int, clock_minute: Int, liters: Real }
+type Booking { line_number: Int, clock_minute: Size, liters: Real } where liters.sign() > 0
 
 // What the file's lines have said so far.
 type Draft {
@@ -272,11 +272,15 @@ fn parse_time_of_day(word: Str) -> Int? {
   hour * minutes_per_hour + minute
 }
 
+spec fn Booking.true_haul(self, start_hour: HourOfDay) -> Haul {
+  Haul { minute: @clock_minute - start_hour * 60, liters: @liters }
+}
+
 // A haul may be at the run's start, but not before it, or at or after its end.
 fn Booking.haul_in(self, site: Site) -> Haul {
   spec since_start = @clock_minute - site.start_hour * 60
   claim succeeds == (0 <= since_start < site.demand.size * 60)
-  claim if succeeds { result.minute == since_start and result.liters == @liters }
+  claim if succeeds { result == @true_haul(site.start_hour) }
   claim if fails Mistake { line_number, .. } { line_number == @line_number }
 
   minute = @clock_minute - site.start_hour * minutes_per_hour
@@ -352,6 +356,11 @@ fn Draft.finish(self) -> Site {
   claim if succeeds { result.demand == @demand and @hours_match(result.demand) }
   claim if succeeds {
     every row in result.refill.rows { @rows.has(row) }
+  }
+
+  // Each booking is one of its hauls, and it has no others.
+  claim if succeeds {
+    is_permutation(result.hauls, @bookings.map(booking => booking.true_haul(result.start_hour)))
   }
 
   site = Site {
