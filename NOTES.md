@@ -41,6 +41,7 @@ None.
   outside the run is pointed out only once the rest of the file is right.
 - A load that fills the tank just to the rim, or lasts just to the next load or change in demand, is
   a tie like any other, at whatever minute it arrives.
+- A haul's day may be written `2.0`, as `hours` may. `--truck` takes no decimal point.
 - A booked haul has its row, and the totals have `Hauled in`, even if none of it fits.
 - Lines end with LF or CR LF. A comment that has another kind of line break in it, such as a lone
   CR, is refused, since it would hide what an editor shows as the next line.

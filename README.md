@@ -3,10 +3,12 @@
 Will the campground's water tank last through a busy weekend? `watertank` simulates a tank under
 hourly demand, with a refill that slows as the level rises. It prints the level's history, the start
 and end of each dry spell and overflow to the second, and the water that was spilled or undelivered.
+If the tank won't last, it can plan the loads to order from a water truck.
 
     stet build                                  # writes tmp/main
     tmp/main examples/weekend.txt
     tmp/main examples/weekend.txt --every 15m   # readings are hourly by default
+    tmp/main examples/weekend.txt --truck 3000  # plans loads of 3000 liters
 
 Part of the first report:
 
@@ -39,6 +41,7 @@ up from the tank's floor.
     hours 5             # optional; the demand has to have just this many numbers
     demand 100 250 900  # the liters wanted in each hour, drawn at a steady rate
     demand 1600 700     # further lines add further hours, and the run ends after the last
+    haul 1 15:30 3000   # optional; a load that you've booked: its day, time and liters
 
 The refill follows straight lines between the rows, and more head can't give less flow. The rows
 have to cover every head that the tank can have: up to `supply_level`, and down to `supply_level`
@@ -46,8 +49,52 @@ less `height`, or to 0 if the supply is at or below the rim. For a straight line
 row down to nothing, add `refill 0 0`.
 
 Give `hours`, and put it above the demand, where it won't be cut off along with it. **Without
-`hours`, a list that's cut short or shifted can't be noticed,** and the tank may then be said to last
-when it doesn't. For example, `1 600` reads as two hours.
+`hours`, a list that's cut short or shifted can't be noticed,** and the tank may then be said to
+last when it doesn't. For example, `1 600` reads as two hours.
+
+## Loads that you've booked
+`haul 2 17:30 3000` brings 3000 liters on day 2 at 17:30, by the report's clock. The run starts on
+day 1. There may be many, in any order. The time is HH:MM, from 00:00 to 23:59, and the liters are
+above 0. A haul may be at the run's start, but not before it, or at or after its end. A bad one is
+refused, with its line number.
+
+- A load goes in all at once. What doesn't fit stays on the truck, and isn't spilled.
+- Hauls at the same time unload in the file's order.
+- A load ends a dry spell, and may start an overflow, but doesn't split one. A tank that empties
+  just as a load arrives has no dry spell.
+- A reading at that moment shows the tank after unloading. "Stored at the start" is from before it.
+
+If there are loads, a table of them follows the history, in order of unloading. Each booked haul has
+a row, and loads planned for one moment share one. Liters is what they bring, and Unloaded is what
+fits. The totals add that up as `Hauled in`, and `Flowed in` is the refill alone.
+
+## Planning loads
+`--truck 3000` plans loads of 3000 liters, on top of those booked. The size is a whole number from 1
+to 999999999. The truck can come on the hour, including the run's start but not its end.
+`--truck-hours 8-17` limits that to 08:00 through 17:00 each day, and needs `--truck`. Both hours
+are 0 to 23, so `9-9` is once a day, and `22-5` runs past midnight. With
+`--truck 3000 --truck-hours 8-17`, the example gives:
+
+    Haul     Arrives         Loads  Liters  Unloaded
+    Planned  day 2 17:00:00      1  3000.0    3000.0
+    Planned  day 3 10:00:00      1  3000.0    3000.0
+
+    The tank lasts if you order 2 loads.
+
+Each time the truck can come, after any haul booked for that moment, it brings the fewest loads,
+perhaps none, that get the tank to its next chance or the run's end with no dry spell. That allows
+for the hauls booked in between. The report shows the run with those loads, and its verdict counts
+only the planned ones.
+
+**A plan leaves no margin.** Each load comes at the last chance, and the tank may be just empty when
+it does. With a late truck, a short load or a little more demand, it can run dry. For a margin, plan
+with more demand than you expect.
+
+If no load is needed, the report is as without `--truck`. So it is if no plan can make the tank
+last, but for one more last line, and the exit code is still 0. The line says when the first dry
+spell would start if the tank were filled at every chance. For the example with `9-9`, it's:
+
+    Even topped up whenever the truck can come, it runs dry on day 2 20:55:41.
 
 ## Limits
 - **The supply's level is fixed,** like a spring or a lake. For a supply that gets drawn down, the
@@ -56,26 +103,34 @@ when it doesn't. For example, `1 600` reads as two hours.
 - **A tank has upright walls,** and is round or rectangular. A cylinder on its side isn't supported.
 - **A point is always a decimal point,** so `1.600` is 1.6 liters, and `hours` can't catch that.
   Write `1600`. A number has up to 9 digits before the point and 12 after it.
-- **`hours` only counts the numbers.** It can't notice one that's lost and another that's added, or a
-  file that's cut off inside its last number.
+- **`hours` only counts the numbers.** It can't notice one that's lost and another that's added, or
+  a file that's cut off inside its last number.
 
 ## How it works
 Between two rows of the table and two changes in demand, the level follows an exponential curve. The
 program solves each such stretch by formula, in decimals with 100 places, so there's no time step.
+A stretch also ends at each haul. A time such as 20 past has no exact decimal in hours, so in a run
+with such a haul, a volume that comes within 1e-80 liters of the floor or the rim counts as a tie.
+
+A plan tries numbers of loads in the same simulator, halving the range each time. Putting each load
+off takes the fewest in all, since a fuller tank refills no faster, and spills sooner.
 
 For the volume balance, the inflow is measured separately, by reading the refill table at levels
 along each stretch. The balance may be off by a milliliter, plus a billionth of the water that has
-come in or been delivered.
+come in or been delivered. Hauled water counts as water in.
 
 ## What's proved, checked and tested
-What happens while the tank is empty or full is proved, and so is adding it all up. **When it becomes
-empty or full is only tested.** The times of the spells, the liters lost and the verdict all rest on
-that.
+What happens while the tank is empty or full is proved, and so is adding it all up. **When it
+becomes empty or full is only tested.** The times of the spells, the liters lost, the verdict and
+any plan all rest on that.
 
 **Proved,** of the site as it was read, for every run that finishes, and but for rounding in the
 100th place:
 - **The stretches** cover the whole run with no gap or overlap, and each has its own hour's demand.
-  The first starts from `start_level`, and each other with the water that the one before it left.
+  The first starts from `start_level`, and each other with the water that the one before it left,
+  plus whatever is unloaded at that moment.
+- **Every haul** is unloaded once, at its time. It all goes in, or else it leaves the tank just full
+  (to do that, it may give up to 1e-80 liters more than it has). None overfills the tank.
 - **The tank** never holds less than nothing or more than its capacity.
 - **The refill table** keeps the rows that it's given, adds none, and is read along straight lines.
   A stretch that starts empty or full has the table's refill for that level.
@@ -86,22 +141,29 @@ that.
 - **The spells** are in order, and every dry or overflowing stretch is in one. A spell has the
   times and the liters of its stretches, holds no other kind, and takes in every neighbor of its
   own kind.
-- **The totals** of water delivered, spilled and undelivered are those of the run's stretches, and
-  the spells' liters add up to the last two. The storage is that at the run's start and end. Every
-  liter of demand is either delivered or undelivered.
-- **The verdict** is "The tank lasts" just when no stretch left water undelivered. It always is if
-  the refill of an empty tank keeps up with every hour's demand.
+- **The totals** of water hauled in, delivered, spilled and undelivered are those of the run's
+  stretches, and the spells' liters add up to the last two. The storage is that at the run's start
+  and end. Every liter of demand is either delivered or undelivered.
+- **The verdict** starts "The tank lasts" just when no stretch left water undelivered. It always
+  does if the refill of an empty tank keeps up with every hour's demand.
+- **A plan** has only whole loads of the truck's size, on hours of the run when it can come. The
+  report is of your site with nothing added but a plan's loads, so "The tank lasts if you order" is
+  said only of a run that has them and leaves nothing undelivered. The search at one chance settles
+  on a number of loads only if a trial of it lasts, and it's 0 or a trial of one fewer runs dry.
 - **The report** ends with tables made from those spells and totals, and then that verdict.
 - **A site is accepted** only if it has some demand, starts no higher than the rim, and has a table
   that never gives less flow for more head. At every level from the floor up to the rim or the
   supply's surface, whichever is lower, the head is on one of its rows or between two.
 - **If `hours` was read,** the site is accepted only with that many numbers of demand, and has just
   the numbers that were read.
+- **The hauls that were read** are accepted only if they're within the run, and the site has just
+  those.
 
 **Checked on every run:** the volume balance, after each stretch. It's proved that the report is
 printed only after that check has passed, that totals which pass are within the tolerance, and that
-the inflow in them is the sum of what was measured. The measuring itself is only tested. Every lookup
-in the refill table is checked too: a head of 0 or more that's outside the rows stops the program.
+the inflow in them is the sum of what was measured. The measuring itself is only tested. Every
+lookup in the refill table is checked too: a head of 0 or more that's outside the rows stops the
+program.
 
 **Only tested:**
 - **How the level moves between the floor and the rim,** and the refill there. So it isn't proved
@@ -109,12 +171,21 @@ in the refill table is checked too: a head of 0 or more that's outside the rows 
   second, or that none is missed. The tests compare the simulator with cases worked by hand, with
   Torricelli's law, with a plain model that takes one-second steps, and, for extreme sites and near
   ties, with the same formulas written separately in Python with 250 digits.
+- **That a plan works once it's booked, that no fewer loads in all would do,** and that none exists
+  when the report says so, with the time that it gives. Small plans are compared with every way to
+  book fewer loads, extreme ones are checked by the Python formulas, and a year's plan is booked
+  load by load.
 - **That a good file gives a report:** that it's accepted, and that its run ends, doesn't panic and
   passes the balance.
-- **Reading** the file's lines and numbers, and pointing out their mistakes.
-- **The history's readings, and writing the report as text:** that each spell gets its line, that
-  every time is shown to the nearest second, and that the numbers are the right ones.
+- **Reading** the file's lines and numbers, and pointing out their mistakes. Also reading the
+  options, and that hauls at the same time keep the file's order.
+- **The history's readings, and writing the report as text:** that each spell and haul gets its
+  line, that every time is shown to the nearest second, and that the numbers are the right ones.
 
 Time and memory grow with the run's length times the rows of the refill table. A weekend with 20,000
 rows took 2 seconds. A year took under a second with 3 rows, 6 seconds with 300, and 51 seconds and
 590 MB with 3,000. A century with 3 rows took about as much as that.
+
+A year's plan for the example's tank took under 2 seconds with `--truck 1`, even with loads needed
+every hour, and a century's took 55 seconds. A year with a haul every minute took 19 seconds and
+775 MB.
