@@ -1,16 +1,22 @@
 # Notes
 
 ## Open questions about the spec
-None.
+- **Does an empty tank still leak at the full rate?** The ticket calls the leak steady, but an empty
+  tank can only keep that up by holding less than nothing, or by taking the refill from the campers.
+  Rules 2 and 3 forbid both, so the campers come first, and only what they leave of the refill leaks
+  away. With a refill of 100, a demand of 80 and `leak 40`, an empty tank stays empty, leaks 20
+  liters an hour and has no dry spell. If the crack really takes its water first, that's too
+  hopeful, and rule 3 would have to change.
 
 ## Rules that must always hold
 1. I'm told of every dry spell and overflow, and its start and end are right to within one second,
    wherever they fall among the readings and the changes in demand.
 2. The tank never holds less than nothing, or more than fits in it.
 3. Campers go short only while the tank is empty, and then they get just what's flowing in.
-4. Water is spilled only while the tank is full, and then just the surplus is.
-5. Water in, from the refill and from trucks, less what was delivered and spilled, matches the
-   change in storage. If it doesn't, I get an explanation and no results.
+4. Water is spilled only while the tank is full, and then just what's left of the refill after the
+   demand and the leak.
+5. Water in, from the refill and from trucks, less what was delivered, spilled and leaked, matches
+   the change in storage. If it doesn't, I get an explanation and no results.
 6. A mistake in my file is pointed out, and never guessed around.
 7. While the supply's surface is at or above the tank's, every refill rate that's used is on a row
    that I gave, or between two of them.
@@ -19,11 +25,15 @@ None.
 9. A plan works: if I book its loads as `haul` lines, the tank lasts. No fewer loads of that size,
    at times when the truck can come, would do.
 10. Every liter unloaded is in the balance, and no load overfills the tank.
+11. Every liter that leaks away is in `Leaked`, once, and is never counted as delivered or spilled.
+12. A file with no leak, or with `leak 0`, gives the report that it did before there were leaks.
 
 ## Other rules that a user would notice
 - A dry spell is a time when the tank is empty and the demand is more than the refill. An overflow
-  is a time when it's full and the refill is more than the demand. So a tank that only touches a
-  limit, or sits at one while the flows match, has no spell.
+  is a time when it's full and the refill is more than the demand and the leak together. So a tank
+  that only touches a limit, or sits at one while the flows match, has no spell. Nor has one that
+  the leak keeps empty while the refill meets the demand, and a plan orders no load for it.
+- With a leak above 0, the totals have `Leaked`, even if the tank was too dry to lose anything.
 - A spell that carries on through a change in demand is one spell. One that's still going when the
   run ends is shown as ending there, and says so.
 - A spell is reported however short it is. Times are rounded to the nearest second, and a length or
