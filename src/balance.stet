@@ -10,6 +10,7 @@ pub data Ledger {
   hauled: Real = real.zero,
   delivered: Real = real.zero,
   spilled: Real = real.zero,
+  leaked: Real = real.zero,
   undelivered: Real = real.zero,
   stored_at_start: Real,
   stored: Real,
@@ -22,7 +23,7 @@ const milliliter = literal("0.001")
 const billion = 1_000_000_000
 
 pub fn Ledger.water_in(self) -> Real { @inflow.add(@hauled) }
-pub fn Ledger.net_inflow(self) -> Real { @water_in().sub(@delivered).sub(@spilled) }
+pub fn Ledger.net_inflow(self) -> Real { @water_in().sub(@delivered).sub(@spilled).sub(@leaked) }
 pub fn Ledger.storage_change(self) -> Real { @stored.sub(@stored_at_start) }
 pub fn Ledger.drift(self) -> Real { @net_inflow().sub(@storage_change()).abs() }
 
@@ -34,7 +35,7 @@ pub fn Ledger.tolerance(self) -> Real {
 // The spec's rule and the README's tolerance, with both sides a billion times as large.
 spec fn is_balanced(ledger: Ledger) -> Bool {
   water_in = ledger.inflow.value() + ledger.hauled.value()
-  kept = water_in - ledger.delivered.value() - ledger.spilled.value()
+  kept = water_in - ledger.delivered.value() - ledger.spilled.value() - ledger.leaked.value()
   unexplained = kept - (ledger.stored.value() - ledger.stored_at_start.value())
   moved = water_in + ledger.delivered.value()
   unexplained.abs() * 1_000_000_000 <= 1_000_000 * real.one.value() + moved.abs()
@@ -45,6 +46,7 @@ pub spec fn Ledger.adds_up(self, legs: [TimedLeg]) -> Bool {
   @hauled.value() == simulation.total_hauled(legs)
     and @delivered.value() == simulation.total_delivered(legs)
     and @spilled.value() == simulation.total_spilled(legs)
+    and @leaked.value() == simulation.total_leaked(legs)
     and @undelivered.value() == simulation.total_undelivered(legs)
     and @stored == if legs.last() is some(last) { last.leg.end_volume } else { @stored_at_start }
 }
@@ -82,6 +84,7 @@ pub fn audit(site: Site, run: Run) -> Ledger {
     ledger.hauled = ledger.hauled.add(sum_unloaded(arrivals))
     ledger.delivered = ledger.delivered.add(leg.delivered())
     ledger.spilled = ledger.spilled.add(leg.spilled())
+    ledger.leaked = ledger.leaked.add(leg.leaked())
     ledger.undelivered = ledger.undelivered.add(leg.undelivered())
     ledger.stored = leg.end_volume
     prove ledger.adds_up(run.legs[..at + 1])

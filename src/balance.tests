@@ -64,3 +64,43 @@ test "what's unloaded counts as water in, for the balance and its tolerance" {
   run.legs[1].arrivals[0].unloaded = whole(each(499, 800))
   expect audit(site, run) fails Imbalance { .. }
 }
+
+// The liters that were delivered, spilled, leaked and undelivered, and those left in the tank.
+fn water_out(lines: Str) -> Text {
+  site = cube(lines)
+  Ledger { delivered, spilled, leaked, undelivered, stored, .. } = audit(site, simulate(site))
+  [delivered, spilled, leaked, undelivered, stored]
+    .map(liters => liters.to_fixed(90).without_trailing_zeros())
+    .join(" ")
+}
+
+test "a tank with water in it leaks at the whole rate, even while it overflows" {
+  expect water_out("{steady_supply}leak 40\nstart_level 0.5\ndemand 700 600") == "1300 0 80 0 320"
+  expect water_out("{steady_supply}leak 40\nstart_level 1\ndemand 100") == "100 460 40 0 1000"
+}
+
+test "an empty tank leaks only what the campers leave of the refill" {
+  start = "{steady_supply}leak 40\nstart_level 0\ndemand"
+  expect water_out("{start} 700") == "600 0 0 100 0"
+  expect water_out("{start} 600") == "600 0 0 0 0"
+  expect water_out("{start} 590") == "590 0 10 0 0"
+  expect water_out("{start} 560") == "560 0 40 0 0"
+  expect water_out("{start} 550") == "550 0 40 0 10"
+}
+
+test "a tank with no refill leaks what it held or was brought, and no more" {
+  start = "supply_level 0\nrefill 0 0\nleak 70\nstart_level 0.1\ndemand 0 0 0"
+  expect water_out(start) == "0 0 100 0 0"
+  expect water_out("{start}\nhaul 1 02:20 30") == "0 0 130 0 0"
+}
+
+test "a leak counts as water out, and doesn't widen the tolerance" {
+  site = cube("{steady_supply}leak 300\nstart_level 0.5\ndemand 400")
+  var run = simulate(site)
+  ledger = audit(site, run)
+  expect ledger.drift().to_fixed(12) == "0.000000000000"
+  expect ledger.tolerance().to_fixed(12) == "0.001001000000"
+
+  run.legs[0].leg.leak = whole(each(0, 301))
+  expect audit(site, run) fails Imbalance { .. }
+}

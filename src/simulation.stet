@@ -101,6 +101,7 @@ pub spec fn total_undelivered(legs: [TimedLeg]) -> Int {
 }
 
 pub spec fn total_spilled(legs: [TimedLeg]) -> Int { legs.sum(timed => timed.leg.true_spilled()) }
+pub spec fn total_leaked(legs: [TimedLeg]) -> Int { legs.sum(timed => timed.leg.true_leaked()) }
 
 spec fn total(liters: [Real]) -> Int { liters.sum(each => each.value()) }
 

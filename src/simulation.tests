@@ -143,3 +143,36 @@ test "a run can be taken up at any hour, and no haul is missed or repeated" {
   after = simulator.run_hours(hour, 3, before[before.size - 1].leg.end_volume)
   expect before + after == simulate(campground).legs
 }
+
+test "a leak brings a dry spell forward, but takes nothing from the campers during it" {
+  expect spells_of("{steady_supply}leak 200\nstart_level 0.5\ndemand 1400 700")
+    == "dry 1800..7200 500"
+}
+
+test "a full tank overflows only with more refill than the demand and the leak together" {
+  start = "{steady_supply}leak 100\nstart_level 1\ndemand"
+  expect spells_of("{start} 450 500 499") == "overflowing 0..3600 50, overflowing 7200..10800 1"
+  expect spells_of("{start} 550 400") == "overflowing 5400..7200 50"
+}
+
+test "a tank that the leak keeps empty isn't dry while the refill meets the demand" {
+  start = "{steady_supply}leak {each("100", "600", "999999999")}\nstart_level 0\ndemand"
+  expect spells_of("{start} 500 550 600") == ""
+  expect spells_of("{start} 700 550 600.5") == "dry 0..3600 100, dry 7200..10800 0.5"
+}
+
+test "a leaking tank that lasts exactly until the demand changes has no spell" {
+  start = "{steady_supply}start_level 0.9\ndemand 1400 0\nleak"
+  expect spells_of("{start} 100") == ""
+  expect spells_of("{start} 100.000000000001") == "dry 3600..3600 0"
+}
+
+test "a leak changes where the level settles, and so when the tank fills or empties" {
+  // The net flow falls from 800 to 300, which takes 2 ln(8 / 3) hours.
+  expect spells_of("{sloping_supply}leak 200\nstart_level 0\ndemand 0 0")
+    == "overflowing 7061.971..7200 11.502"
+
+  // The net loss falls from 800 to 300 in the same time, and then the campers are 100 short.
+  expect spells_of("{sloping_supply}leak 200\nstart_level 1\ndemand 1100 1100")
+    == "dry 7061.971..7200 3.834"
+}

@@ -41,8 +41,10 @@ pub data Site {
   refill: refill.Table,
   demand: List<Real>,      // The liters that are wanted in each hour, at a steady rate.
   hauls: List<Haul> = [],  // In order of unloading.
+  leak: Real = real.zero,  // In liters an hour, at any depth.
 }
-  where hauls.all(haul => 0 <= haul.minute < demand.size * minutes_per_hour),
+  where leak.sign() >= 0,
+    hauls.all(haul => 0 <= haul.minute < demand.size * minutes_per_hour),
     every at in 1..hauls.size { hauls[at - 1].minute <= hauls[at].minute }
 
 // This site is the other one with these hauls as well, and no other change.
@@ -54,6 +56,7 @@ pub spec fn Site.adds_hauls(self, other: Site, more: [Haul]) -> Bool {
     and @start_hour == other.start_hour
     and @refill == other.refill
     and @demand == other.demand
+    and @leak == other.leak
     and is_permutation(@hauls, other.hauls + more)
 }
 
@@ -140,6 +143,7 @@ table Setting  | may_be_zero: Bool {
   supply_level | true
   start_hour   | true
   hours        | false
+  leak         | true
 }
 
 // A haul as its line gives it, in minutes since the midnight that begins day 1.
@@ -371,6 +375,7 @@ fn Draft.finish(self) -> Site {
     start_hour: @start_hour(),
     refill: @refill_table(),
     demand: @demand,
+    leak: @settings.get(:leak) else real.zero,
   }
 
   @check_hours()

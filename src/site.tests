@@ -260,3 +260,19 @@ test "a haul isn't blamed for demand that's missing or cut short" {
   expect mistake_in(text.replace("demand 0", "hours 3"))
     == "0: hours is 3, but demand has 2 numbers"
 }
+
+test "a leak may be on any line, and one of 0 is as good as none" {
+  var lines = sample.lines().map(line => Text(line))
+  rate = each("40", "0.000000000001", "999999999.5")
+  lines.insert(each(0..=lines.size), "leak {rate}")
+  expect parse(lines.join("\n")) == Site { ..parse(sample), leak: literal(rate) }
+  expect parse("{sample}\nleak 0.0") == parse(sample)
+}
+
+test "a leak is one plain number, given once" {
+  expect mistake_in("{sample}\n{each("leak", "leak 40 L/h", "leak 1 200")}")
+    == "12: leak needs one number, with no unit"
+  expect mistake_in("{sample}\nleak {each("-40", "4e1", "1000000000")}")
+    .starts_with("12: expected a number")
+  expect mistake_in("leak 0\n{sample}\nleak 40") == "13: leak is given twice"
+}

@@ -16,8 +16,9 @@ const speck = real.literal("0.{"0".repeat(79)}1")
 
 // The points run from empty to full, and the refill is a straight line between each and the next.
 // The slack is a speck if any haul's time is rounded, and otherwise nothing.
-pub type Tank { points: List<Point>, slack: Real }
+pub type Tank { points: List<Point>, slack: Real, pub readonly leak: Real }
   where 0 <= slack.sign() and not speck.is_below(slack),
+    leak.sign() >= 0,
     points.size >= 2,
     points[0].volume.is_zero(),
     points[1..].all(point => point.volume.sign() > 0),
@@ -30,6 +31,7 @@ pub data Leg {
   state: State,
   hours: Real,
   demand: Real,
+  leak: Real,  // The rate during this leg, which in an empty tank may be less than the file's.
   start_refill: Real,
   start_volume: Real,
   end_volume: Real,
@@ -40,14 +42,15 @@ pub data Leg {
 pub spec fn fits(volume: Real, capacity: Int) -> Bool { 0 <= volume.value() <= capacity }
 
 // A leg stays inside the tank. It's dry just when the tank is empty and the demand is more than the
-// refill, and overflows just when the tank is full and the refill is more than the demand.
+// refill, and overflows just when the tank is full and the refill is more than the demand and the
+// leak together.
 pub spec fn Leg.is_possible(self, capacity: Int) -> Bool {
   volume = @start_volume.value()
-  surplus = @start_refill.value() - @demand.value()
+  surplus = @start_refill.value() - @demand.value() - @leak.value()
   fits(@start_volume, capacity)
     and fits(@end_volume, capacity)
     and @hours.value() >= 0
-    and (@state == :dry) == (volume == 0 and surplus < 0)
+    and (@state == :dry) == (volume == 0 and @start_refill.value() < @demand.value())
     and (@state == :overflowing) == (volume == capacity and surplus > 0)
     and (@state == :normal or @end_volume.value() == volume and @hours.value() > 0)
 }
@@ -87,7 +90,7 @@ pub fn Tank.new(site: Site) -> Tank {
   }
 
   has_rounded_times = site.hauls.any(haul => haul.minute % 3 != 0)
-  Tank { points, slack: if has_rounded_times { speck } else { real.zero } }
+  Tank { points, slack: if has_rounded_times { speck } else { real.zero }, leak: site.leak }
 }
 
 pub fn Tank.capacity(self) -> Real { @points[@points.size - 1].volume }
@@ -127,6 +130,12 @@ pub fn Tank.what_fits(self, volume: Real, liters: Real) -> Real {
   if liters.add(@slack).is_below(room) { liters } else { room }
 }
 
+// An empty tank has nothing of its own to lose, and campers get what's flowing in. So only what
+// they leave of the refill can leak away.
+fn Tank.leak_at(self, volume: Real, refill: Real, demand: Real) -> Real {
+  if volume.is_zero() { refill.sub(demand).at_least(real.zero).at_most(@leak) } else { @leak }
+}
+
 // Follows the tank from `volume` until it gets to the next point, or `hours_left` is used up.
 pub fn Tank.next_leg(self, volume: Real, demand: Real, hours_left: Real) -> Leg {
   require volume.sign() >= 0, not @capacity().is_below(volume), hours_left.sign() > 0
@@ -136,7 +145,9 @@ pub fn Tank.next_leg(self, volume: Real, demand: Real, hours_left: Real) -> Leg 
   claim result.hours.value() <= hours_left.value()
 
   start_refill = @refill_at(volume)
-  net = start_refill.sub(demand)
+  leak = @leak_at(volume, start_refill, demand)
+  outflow = demand.add(leak)
+  net = start_refill.sub(outflow)
   state: State = if net.sign() < 0 and volume.is_zero() {
     :dry
   } else if net.sign() > 0 and not volume.is_below(@capacity()) {
@@ -149,6 +160,7 @@ pub fn Tank.next_leg(self, volume: Real, demand: Real, hours_left: Real) -> Leg 
     state,
     hours: hours_left,
     demand,
+    leak,
     start_refill,
     start_volume: volume,
     end_volume: volume,
@@ -172,7 +184,7 @@ pub fn Tank.next_leg(self, volume: Real, demand: Real, hours_left: Real) -> Leg 
   }
 
   // If the net flow dies out at the target, only rounding got the volume there, in no set time.
-  target_net = target.refill.sub(demand)
+  target_net = target.refill.sub(outflow)
   hours = if target_net.sign() != net.sign() {
     hours_left
   } else if decay.is_zero() {
@@ -184,8 +196,8 @@ pub fn Tank.next_leg(self, volume: Real, demand: Real, hours_left: Real) -> Leg 
   Leg { ..still, hours: between(hours, real.zero, hours_left), end_volume: target.volume, decay }
 }
 
-// The surplus at the leg's start, which is negative if the demand is more than the refill.
-pub fn Leg.net(self) -> Real { @start_refill.sub(@demand) }
+// The surplus at the leg's start, which is negative if the demand and the leak outrun the refill.
+pub fn Leg.net(self) -> Real { @start_refill.sub(@demand).sub(@leak) }
 
 pub fn Leg.volume_after(self, hours: Real) -> Real {
   claim min(@start_volume.value(), @end_volume.value())
@@ -213,7 +225,13 @@ pub spec fn Leg.true_undelivered(self) -> Int {
 pub spec fn Leg.true_spilled(self) -> Int {
   opaque
   if @state != :overflowing { return 0 }
-  ((@start_refill.value() - @demand.value()) * @hours.value()).ceil_div(real.one.value())
+  surplus = @start_refill.value() - @demand.value() - @leak.value()
+  (surplus * @hours.value()).ceil_div(real.one.value())
+}
+
+pub spec fn Leg.true_leaked(self) -> Int {
+  opaque
+  (@leak.value() * @hours.value()).ceil_div(real.one.value())
 }
 
 // An empty tank delivers only what's flowing in.
@@ -234,6 +252,12 @@ pub fn Leg.spilled(self) -> Real {
   claim result.value() == @true_spilled()
 
   if @state == :overflowing { @net().mul_up(@hours) } else { real.zero }
+}
+
+pub fn Leg.leaked(self) -> Real {
+  claim result.value() == @true_leaked()
+
+  @leak.mul_up(@hours)
 }
 
 // Campers go short only while the tank is empty, and water is lost over the rim only while it's
@@ -265,7 +289,7 @@ pub proof fn amounts_follow_the_table(leg: Leg, capacity: Int, when_empty: Int, 
   spec is_empty = leg.start_volume.value() == 0
   spec is_full = leg.start_volume.value() == capacity
   spec drawn = if is_empty { min(demand, when_empty) } else { demand }
-  spec surplus = if is_full { max(when_full - demand, 0) } else { 0 }
+  spec surplus = if is_full { max(when_full - demand - leg.leak.value(), 0) } else { 0 }
   claim is_flow(leg.true_delivered(), drawn, leg.hours)
   claim is_flow(leg.true_undelivered(), demand - drawn, leg.hours)
   claim is_flow(leg.true_spilled(), surplus, leg.hours)
