@@ -27,7 +27,7 @@ fn minutes_and_seconds(seconds: Int) -> Text {
   "{(seconds / 60 % 60).zero_pad(2)}:{(seconds % 60).zero_pad(2)}"
 }
 
-// A shortfall or a spill that's too small to show isn't passed off as nothing.
+// A shortfall, a spill or a leak that's too small to show isn't passed off as nothing.
 pub fn loss(liters: Real) -> Text {
   shown = liters.to_fixed(1)
   if shown == "0.0" and not liters.is_zero() { "<0.1" } else { shown }

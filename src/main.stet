@@ -21,9 +21,13 @@ import ./site
 //   supply_level METERS   the level of the supply's water surface
 //   start_hour HOUR       the time of day that the run starts at (default 0)
 //   refill HEAD RATE      meters and liters an hour, on a line for each row of the table
+//   leak RATE             optional; the liters an hour that seep out of the tank (default 0)
 //   hours COUNT           optional; the file is refused unless demand has this many numbers
 //   demand LITERS...      a number for each hour, on as many lines as you like
 //   haul DAY HH:MM LITERS a load that you've booked, by the report's clock; as many as you like
+//
+// A leak is steady, day and night and at any depth, and the totals add it up as Leaked. While the
+// tank is empty, campers get the refill first, and only what they leave of it leaks away.
 //
 // A haul may be at the run's start, but not before it, or at or after its end. Hauls may be in any
 // order, and those at the same time unload in the file's order. A load goes in all at once, and

@@ -105,6 +105,7 @@ test "bad input is explained" with scenarios {
     expect run_command("-", input: "diameter 1") == refusal("-: height is missing")
     expect run_command("--help").stdout.contains("refill HEAD RATE")
     expect run_command("--help").stdout.contains("hours COUNT")
+    expect run_command("--help").stdout.contains("leak RATE")
     expect run_command("--help").stdout.contains("haul DAY HH:MM LITERS")
     expect run_command("--help").stdout.contains("A plan leaves no margin")
   })
@@ -532,5 +533,181 @@ test "the truck's hours are two, from 0 to 23" with scenarios {
     refused = run_command("busy --truck 5 --truck-hours={hours}")
     expect refused.exit_code == 2 and refused.stderr.contains("must be two hours from 0 to 23")
     expect run_command("busy --truck 999999999 --truck-hours 00-23").exit_code == 0
+  })
+}
+
+// Six lines for a tank of 2,000 liters, whose refill is 100 liters an hour at any level.
+const trough = "length 2\nwidth 1\nheight 1\nsupply_level 2\nrefill 0 100\nrefill 2 100\n"
+
+test "a leak lowers the level, and has a row in the totals" with scenarios {
+  expected = """
+    Time            Level m  Stored L  Refill L/h  Demand L/h
+    day 1 00:00:00    0.800    1600.0       100.0       340.0  |################    |
+    day 1 01:00:00    0.650    1300.0       100.0       140.0  |#############       |
+    day 1 02:00:00    0.600    1200.0       100.0         0.0  |############        |
+    day 1 03:00:00    0.620    1240.0       100.0         0.0  |############        |
+
+    No dry spells or overflows.
+
+    Totals               Liters
+    Stored at the start  1600.0
+    Flowed in             300.0
+    Delivered             480.0
+    Spilled                 0.0
+    Leaked                180.0
+    Stored at the end    1240.0
+    Undelivered             0.0
+    The volume balance holds: it's off by 0.000000 L, and 0.001001 L is allowed.
+
+    The tank lasts: all of the demand is met.
+
+    """
+  input = "{trough}start_level 0.8\nleak 60\ndemand 340 140 0\n"
+  with_tool(() => {
+    expect run_command("-", input) == CommandResult { stdout: expected }
+  })
+}
+
+test "a leak under a refill that slows as the level rises" with scenarios {
+  expected = """
+    Time            Level m  Stored L  Refill L/h  Demand L/h
+    day 1 12:00:00    1.500    4712.4       350.0       100.0  |#################   |
+    day 1 18:00:00    1.555    4884.5       343.4       800.0  |#################   |
+    day 2 00:00:00    1.179    3704.0       388.5        40.0  |#############       |
+    day 2 06:00:00    1.688    5302.9       327.4       600.0  |################### |
+    day 2 12:00:00    0.505    1587.5       454.5       500.0  |######              |
+
+    No dry spells or overflows.
+
+    Totals                Liters
+    Stored at the start   4712.4
+    Flowed in             8875.1
+    Delivered            11040.0
+    Spilled                  0.0
+    Leaked                 960.0
+    Stored at the end     1587.5
+    Undelivered              0.0
+    The volume balance holds: it's off by 0.000000 L, and 0.001020 L is allowed.
+
+    The tank lasts: all of the demand is met.
+
+    """
+  input = "leak 40  # the crack\ndiameter 2\nheight 1.8\nstart_level 1.5\nsupply_level 3\n"
+    + "start_hour 12\nrefill 1 290\nrefill 2 410\nrefill 3 500\nhours 24\n"
+    + "demand 100 100 150 250 400 600 800 900 700 500 250 100\n"
+    + "demand 40 20 20 20 40 150 600 1300 1600 1200 700 500\n"
+  with_tool(() => {
+    expect run_command("- --every 6h", input) == CommandResult { stdout: expected }
+  })
+}
+
+test "a full tank spills what's left after the demand and the leak" with scenarios {
+  expected = """
+    Time            Level m  Stored L  Refill L/h  Demand L/h
+    day 1 00:00:00    0.900     900.0       300.0         0.0  |##################  |
+    day 1 00:30:00    1.000    1000.0       300.0         0.0  |####################| overflowing
+    day 1 01:00:00    1.000    1000.0       300.0       200.0  |####################|
+    day 1 01:30:00    1.000    1000.0       300.0       200.0  |####################|
+    day 1 02:00:00    1.000    1000.0       300.0        50.0  |####################| overflowing
+    day 1 02:30:00    1.000    1000.0       300.0        50.0  |####################| overflowing
+    day 1 03:00:00    1.000    1000.0       300.0       250.0  |####################|
+    day 1 03:30:00    0.975     975.0       300.0       250.0  |####################|
+    day 1 04:00:00    0.950     950.0       300.0       250.0  |################### |
+
+    Event     Starts          Ends              Lasts  Liters
+    Overflow  day 1 00:30:00  day 1 01:00:00  0:30:00   100.0  spilled
+    Overflow  day 1 02:00:00  day 1 03:00:00  1:00:00   150.0  spilled
+
+    Totals               Liters
+    Stored at the start   900.0
+    Flowed in            1200.0
+    Delivered             500.0
+    Spilled               250.0
+    Leaked                400.0
+    Stored at the end     950.0
+    Undelivered             0.0
+    The volume balance holds: it's off by 0.000000 L, and 0.001002 L is allowed.
+
+    The tank lasts: all of the demand is met.
+
+    """
+  input = "{cube_size}start_level 0.9\nsupply_level 2\nrefill 0 300\nrefill 2 300\n"
+    + "leak 100\ndemand 0 200 50 250\n"
+  with_tool(() => {
+    expect run_command("- --every 30m", input) == CommandResult { stdout: expected }
+  })
+}
+
+test "a leak of 0 has no row, and a tiny one isn't shown as nothing" with scenarios {
+  expected = """
+    Time            Level m  Stored L  Refill L/h  Demand L/h
+    day 1 00:00:00    0.800    1600.0       100.0       300.0  |################    |
+    day 1 01:00:00    0.700    1400.0       100.0       200.0  |##############      |
+    day 1 02:00:00    0.650    1300.0       100.0       200.0  |#############       |
+
+    No dry spells or overflows.
+
+    Totals               Liters
+    Stored at the start  1600.0
+    Flowed in             200.0
+    Delivered             500.0
+    Spilled                 0.0
+    Stored at the end    1300.0
+    Undelivered             0.0
+    The volume balance holds: it's off by 0.000000 L, and 0.001001 L is allowed.
+
+    The tank lasts: all of the demand is met.
+
+    """
+  row = "Leaked                 <0.1\n"
+  input = "{trough}start_level 0.8\ndemand 300 200\n"
+  with_tool(() => {
+    expect run_command("-", input + each("", "leak 0\n")) == CommandResult { stdout: expected }
+    expect run_command("-", "{input}leak 0.01\n")
+      == CommandResult { stdout: expected.replace("Stored at the end", "{row}Stored at the end") }
+  })
+}
+
+test "a repeated or negative leak gives no report" with scenarios {
+  start = "{trough}start_level 0.8\n"
+  with_tool(() => {
+    expect run_command("-", "{start}leak 40\ndemand 300 200\nleak 40\n")
+      == refusal("-, line 10: leak is given twice")
+    expect run_command("-", "{start}demand 300 200\nleak -40\n") == refusal(
+      "-, line 9: expected a number such as 0 or 12.5, with at most 9 digits before the point and "
+        + "12 after it, but found \"-40\""
+    )
+  })
+}
+
+test "campers get an empty tank's refill before the leak does" with scenarios {
+  expected = """
+    Time            Level m  Stored L  Refill L/h  Demand L/h
+    day 1 00:00:00    0.060     120.0       100.0       300.0  |#                   |
+    day 1 01:00:00    0.000       0.0       100.0        80.0  |                    |
+    day 1 02:00:00    0.000       0.0       100.0        20.0  |                    |
+    day 1 03:00:00    0.020      40.0       100.0        20.0  |                    |
+
+    Event      Starts          Ends              Lasts  Liters
+    Dry spell  day 1 00:30:00  day 1 01:00:00  0:30:00   100.0  undelivered
+
+    Totals               Liters
+    Stored at the start   120.0
+    Flowed in             300.0
+    Delivered             300.0
+    Spilled                 0.0
+    Leaked                 80.0
+    Stored at the end      40.0
+    Undelivered           100.0
+    The volume balance holds: it's off by 0.000000 L, and 0.001001 L is allowed.
+
+    The tank doesn't last: it first runs dry on day 1 00:30:00.
+
+    """
+  with_tool(() => {
+    expect run_command("-", "{trough}start_level 0.06\nleak 40\ndemand 300 80 20\n")
+      == CommandResult { stdout: expected }
+    expect run_command("-", "{trough}start_level 0\nleak 40\ndemand 300\n").stdout
+      .contains("\nLeaked                  0.0\n")
   })
 }

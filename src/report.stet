@@ -59,6 +59,10 @@ pub fn totals_table(site: Site, ledger: Ledger) -> Text {
   rows.append([
     ["Delivered", ledger.delivered.to_fixed(1)],
     ["Spilled", display.loss(ledger.spilled)],
+  ])
+
+  if not site.leak.is_zero() { rows.push(["Leaked", display.loss(ledger.leaked)]) }
+  rows.append([
     ["Stored at the end", ledger.stored.to_fixed(1)],
     ["Undelivered", display.loss(ledger.undelivered)],
   ])
@@ -68,9 +72,16 @@ pub fn totals_table(site: Site, ledger: Ledger) -> Text {
 
 pub fn explain_imbalance(site: Site, imbalance: Imbalance) -> Text {
   ledger = imbalance.ledger
+  spilled = "{ledger.spilled.to_fixed(6)} L spilled"
+  losses = if site.leak.is_zero() {
+    " and {spilled}"
+  } else {
+    ", {spilled} and {ledger.leaked.to_fixed(6)} L leaked"
+  }
+
   "the volume balance failed by {display.clock(site, display.nearest_second(imbalance.hours))}: "
-    + "{ledger.water_in().to_fixed(6)} L in, less {ledger.delivered.to_fixed(6)} L delivered and "
-    + "{ledger.spilled.to_fixed(6)} L spilled, is {ledger.net_inflow().to_fixed(6)} L, but storage "
+    + "{ledger.water_in().to_fixed(6)} L in, less {ledger.delivered.to_fixed(6)} L delivered"
+    + "{losses}, is {ledger.net_inflow().to_fixed(6)} L, but storage "
     + "changed by {ledger.storage_change().to_fixed(6)} L, so {drift(ledger)}. "
     + "This is a fault in the simulator, and not in your file."
 }

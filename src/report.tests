@@ -33,3 +33,19 @@ test "a spell of one second has its length" {
   expect spell_lines("start_level 0.89975\ndemand 1500 0")
     == ["Dry spell day 1 00:59:59 day 1 01:00:00 0:00:01 0.3 undelivered"]
 }
+
+test "a failed balance is explained with what leaked" {
+  campground = cube("{steady_supply}start_level 0.5\nleak 40\ndemand 400")
+  var run = simulation.simulate(campground)
+  run.legs[0].leg.end_volume = real.whole(700)
+  _ = balance.audit(campground, run) catch imbalance {
+    expect explain_imbalance(campground, imbalance)
+      == "the volume balance failed by day 1 01:00:00: 600.000000 L in, less 400.000000 L "
+        + "delivered, 0.000000 L spilled and 40.000000 L leaked, is 160.000000 L, but storage "
+        + "changed by 200.000000 L, so it's off by 40.000000 L, and 0.001001 L is allowed. This is "
+        + "a fault in the simulator, and not in your file."
+    return
+  }
+
+  panic("the water that should have leaked wasn't noticed")
+}
