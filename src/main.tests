@@ -711,3 +711,39 @@ test "campers get an empty tank's refill before the leak does" with scenarios {
       .contains("\nLeaked                  0.0\n")
   })
 }
+
+test "a plan allows for a leak" with scenarios {
+  expected = """
+    Time            Level m  Stored L  Refill L/h  Demand L/h
+    day 1 08:00:00    0.500    1000.0       100.0       400.0  |##########          |
+    day 1 09:00:00    0.415     830.0       100.0       400.0  |########            |
+    day 1 10:00:00    0.230     460.0       100.0       400.0  |#####               |
+    day 1 11:00:00    0.295     590.0       100.0       300.0  |######              |
+    day 1 12:00:00    0.160     320.0       100.0       300.0  |###                 |
+
+    Haul     Arrives         Loads  Liters  Unloaded
+    Booked   day 1 08:30:00      1   200.0     200.0
+    Planned  day 1 11:00:00      1   500.0     500.0
+
+    No dry spells or overflows.
+
+    Totals               Liters
+    Stored at the start  1000.0
+    Flowed in             400.0
+    Hauled in             700.0
+    Delivered            1500.0
+    Spilled                 0.0
+    Leaked                280.0
+    Stored at the end     320.0
+    Undelivered             0.0
+    The volume balance holds: it's off by 0.000000 L, and 0.001003 L is allowed.
+
+    The tank lasts if you order 1 load.
+
+    """
+  input = "{trough}start_level 0.5\nstart_hour 8\nhaul 1 08:30 200\n"
+    + "demand 400 400 400 300\nleak 70\n"
+  with_tool(() => {
+    expect run_command("- --truck 500", input) == CommandResult { stdout: expected }
+  })
+}

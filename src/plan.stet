@@ -1,7 +1,8 @@
 // Plans the loads to order, by trying them in the simulator.
 //
 // A load is put off for as long as the tank lasts without it. That takes the fewest in all, since
-// one that comes later never leaves less water: a fuller tank refills no faster, and spills sooner.
+// one that comes later never leaves less water: a fuller tank refills no faster, leaks no slower,
+// and spills sooner.
 import ./real { Real }
 import ./simulation { Simulator }
 import ./site { Haul, HourOfDay, Site, minutes_per_hour }
@@ -108,13 +109,16 @@ fn Wait.outcome(self, loads: Int) -> Outcome {
   :lasts(legs[legs.size - 1].leg.end_volume)
 }
 
-// More loads than this can't help. These fill the tank, or bring all of the wait's demand, so if
-// the tank runs dry with them, it was full.
+// More loads than this can't help. These fill the tank, or bring all of the wait's demand and all
+// that can leak in it, so if the tank runs dry with them, it was full.
 fn Wait.plenty(self) -> Int {
-  var demand = real.zero
-  for liters in @simulator.site.demand[@first..@end] { demand = demand.add(liters) }
+  var outflow = real.zero
+  for demand in @simulator.site.demand[@first..@end] {
+    outflow = outflow.add(demand).add(@simulator.site.leak)
+  }
+
   room = @simulator.tank.capacity().sub(@volume)
-  room.at_most(demand).div_int(@truck.liters).round() + 1
+  room.at_most(outflow).div_int(@truck.liters).round() + 1
 }
 
 // Returns the fewest loads that last, or plenty if none do, and how the wait goes with them.

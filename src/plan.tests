@@ -49,6 +49,24 @@ test "a load for a vast tank is counted by the demand" {
   expect haul.planned_loads() == 23_999_999_976
 }
 
+test "a plan makes up for the leak, even if that's more than the demand" {
+  expect plan_for("leak 50\nstart_level 0.5\ndemand 900 900 900", 100) == "1: 2, 2: 4"
+
+  text = "supply_level 0\nrefill 0 0\nleak 300\nstart_level 0\ndemand 0 0 10"
+  :order([haul]) = make(cube(text), Truck { liters: 1, hours: Hours { first: 0, last: 0 } })
+    else panic("there's one order")
+  expect haul.planned_loads() == 910
+}
+
+test "no load is ordered just to feed the leak" {
+  expect plan_for("leak 900\nstart_level 0.1\ndemand 600 0 500", 100) == ""
+  expect plan_for("leak 900\nstart_level 0.1\ndemand 600 0 601", 100) == "2: 10"
+}
+
+test "a leak can leave a tank beyond saving" {
+  expect plan_for("leak 1900\nstart_level 0\ndemand 0 700", 7) == "dry at 1.5"
+}
+
 type Case { text: Text, truck: Truck, chances: List<Int> }
 
 // Five hours from midnight. The numbers are round, so that ties are common.
@@ -87,8 +105,7 @@ fn Case.can_last(self, booked: List<Int>, spare: Int) -> Bool {
   })
 }
 
-test "a plan lasts once it's booked, and no way to book fewer loads does" (seed: u32) {
-  case = random_case(seed)
+fn expect_the_best_plan(case: Case) {
   topped_up = case.first_dry(case.chances, 1000)
   match make(cube(case.text), case.truck) {
     :hopeless(time) => expect topped_up == time
@@ -99,6 +116,16 @@ test "a plan lasts once it's booked, and no way to book fewer loads does" (seed:
       expect hours.is_empty() or not case.can_last([], hours.size - 1)
     }
   }
+}
+
+test "a plan lasts once it's booked, and no way to book fewer loads does" (seed: u32) {
+  expect_the_best_plan(random_case(seed))
+}
+
+test "that holds with a leak too" (seed: u32) {
+  var rng = random.new(~seed), case = random_case(seed)
+  case.text.add("\nleak {100 * rng.between(1, 5)}")
+  expect_the_best_plan(case)
 }
 
 test "the random cases have plenty of plans, and of tanks that can't be saved" {
