@@ -14,6 +14,7 @@ type Case {
   rows: List<(F64, F64)>,
   demand: List<F64>,
   hauls: List<(Int, F64)> = [],  // The minute of day 1, and the liters.
+  leak: F64 = 0.0,
 }
 
 // The numbers are round, so that flows often tie and levels often fall on a row of the table.
@@ -52,9 +53,17 @@ fn random_case_with_hauls(seed: u32) -> Case {
   case
 }
 
+// Half of these have hauls.
+fn random_case_with_leak(seed: u32) -> Case {
+  var rng = random.new(seed ^ 0x5555_5555)
+  case = if rng.below(2) == 0 { random_case(seed) } else { random_case_with_hauls(seed) }
+  Case { ..case, leak: F64(50 * rng.between(1, 8)) }
+}
+
 fn Case.file(self) -> Text {
   "length {@side}\nwidth {@side}\nheight {@height}\nstart_level {@start_level}\n"
     + "supply_level {@supply_level}\n"
+    + (if @leak > 0.0 { "leak {@leak}\n" } else { "" })
     + @rows.map(((head, rate)) => "refill {head} {rate}\n").join("")
     + @demand.map(liters => "demand {liters}\n").join("")
     + @hauls.map(((minute, liters)) => "haul 1 {clock(minute)} {liters}\n").join("")
@@ -80,8 +89,8 @@ fn Case.refill(self, volume: F64) -> F64 {
 
 // The volume a second later if the tank had no floor or rim, by the midpoint method.
 fn Case.step(self, volume: F64, demand: F64) -> F64 {
-  midway = volume + (@refill(volume) - demand) / 7200.0
-  volume + (@refill(midway) - demand) / 3600.0
+  midway = volume + (@refill(volume) - demand - @leak) / 7200.0
+  volume + (@refill(midway) - demand - @leak) / 3600.0
 }
 
 type ModelSpell { is_dry: Bool, start: F64, end: F64, liters: F64 }
@@ -91,6 +100,7 @@ type ModelRun {
   volumes: List<F64> = [],
   unloaded: List<F64> = [],
   delivered: F64 = 0.0,
+  leaked: F64 = 0.0,
 }
 
 const float_noise = 1e-9  // In liters.
@@ -110,8 +120,13 @@ fn Case.run(self) -> ModelRun {
     demand = @demand[second / 3600]
     unbounded = @step(volume, demand)
     bounded = unbounded.clamp(0.0, capacity)
-    excess = (unbounded - bounded).abs()
     is_dry = unbounded < 0.0
+
+    // For the part of the second that the tank is empty, the leak goes short before the campers do.
+    empty_part = if is_dry { unbounded / (unbounded - volume) } else { 0.0 }
+    not_leaked = min((unbounded - bounded).abs(), empty_part * @leak / 3600.0)
+    excess = (unbounded - bounded).abs() - not_leaked
+    run.leaked += @leak / 3600.0 - not_leaked
     run.delivered += demand / 3600.0 - if is_dry { excess } else { 0.0 }
     if excess > float_noise {
       if not (run.spells.last() is some(last)
@@ -164,6 +179,7 @@ fn expect_to_match_model(case: Case) {
 
   ledger = balance.audit(campground, run)
   expect float(ledger.delivered).is_near(model.delivered, 0.01)
+  expect float(ledger.leaked).is_near(model.leaked, 0.01)
   expect float(ledger.hauled).is_near(model.unloaded.sum(), 0.01)
 }
 
@@ -173,6 +189,10 @@ test "spells, readings and totals match a plain model" (seed: u32) {
 
 test "they match it with hauls too" (seed: u32) {
   expect_to_match_model(random_case_with_hauls(seed))
+}
+
+test "they match it with a leak too" (seed: u32) {
+  expect_to_match_model(random_case_with_leak(seed))
 }
 
 test "the random cases have plenty of both kinds of spell" {

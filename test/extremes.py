@@ -2,7 +2,8 @@
 """Checks the printed events, readings, totals, verdict and plan of extreme sites.
 
 The reference has 250 digits. A model that takes steps can't follow these: the tanks run from specks
-to seas, and the demand is often within 1e-12 of the refill at the floor or the rim.
+to seas, and the demand is often within 1e-12 of the refill at the floor or the rim, with or without
+the leak.
 """
 import os
 import random
@@ -32,13 +33,13 @@ def refill(rows, head):
     raise AssertionError(f"the rows don't cover a head of {head}")
 
 
-def true_run(area, height, level, supply, rows, demands, hauls=()):
-    """Returns the spells, each hour's level and what each haul unloads.
+def true_run(area, height, level, supply, rows, leak, demands, hauls=()):
+    """Returns the spells, each hour's level, what each haul unloads and the liters that leak.
 
     A spell is [name, start, end, liters], in hours. A haul is (minute, liters).
     """
     corners = {ZERO, height} | {supply - head for head, _ in rows}
-    spells, levels, unloaded = [], [], []
+    spells, levels, unloaded, leaked = [], [], [], ZERO
     stops = sorted({*range(0, 60 * len(demands) + 1, 60), *(minute for minute, _ in hauls)})
     for stop, next_stop in zip(stops, stops[1:]):
         for liters in (liters for minute, liters in hauls if minute == stop):
@@ -47,8 +48,13 @@ def true_run(area, height, level, supply, rows, demands, hauls=()):
         if stop % 60 == 0:
             levels.append(level)
         now, end, demand = Decimal(stop) / 60, Decimal(next_stop) / 60, demands[stop // 60]
+        leaked += leak * (end - now)
         while now < end:
-            net = refill(rows, supply - level) - demand
+            net = refill(rows, supply - level) - demand - leak
+            if level == 0 and net < 0:
+                # The leak goes short before the campers do.
+                leaked -= min(leak, -net) * (end - now)
+                net = min(net + leak, ZERO)
             if (level == 0 and net < 0) or (level == height and net > 0):
                 name = "Dry spell" if net < 0 else "Overflow"
                 if not spells or spells[-1][2] != now or spells[-1][0] != name:
@@ -60,7 +66,7 @@ def true_run(area, height, level, supply, rows, demands, hauls=()):
                 break
             ahead = (corner for corner in corners if (corner - level) * net > 0)
             corner = min(ahead, key=lambda each: abs(each - level))
-            net_there = refill(rows, supply - corner) - demand
+            net_there = refill(rows, supply - corner) - demand - leak
             if net_there == net:
                 needed = (corner - level) * area / net
                 later = level + net * (end - now) / area
@@ -73,7 +79,7 @@ def true_run(area, height, level, supply, rows, demands, hauls=()):
                 now, level = now + needed, corner
             else:
                 now, level = end, min(max(later, ZERO), height)
-    return spells, levels + [level], unloaded
+    return spells, levels + [level], unloaded, leaked
 
 
 def allowed(number):
@@ -106,6 +112,13 @@ def random_hauls(rng, capacity, demands):
         (rng.randrange(0, 60 * len(demands), rng.choice([1, 20, 60])), max(allowed(size), TINY))
         for size in rng.choices(sizes, k=rng.randint(1, 6))
     ]
+
+
+def random_leak(rng, rows, demands):
+    """Returns a leak, and demand that often gives the two together a near tie with the refill."""
+    sizes = [TINY, LARGEST, rows[-1][1], rows[-1][1] / 7, min(demands)]
+    leak = max(allowed(rng.choice(sizes)), TINY)
+    return leak, [allowed(demand - rng.choice([ZERO, leak])) for demand in demands]
 
 
 def clock(minute):
@@ -160,7 +173,7 @@ def check_hauls(report, hauls, unloaded):
         assert abs(Decimal(row[2]) - fitted) <= Decimal("0.0501")
 
 
-def check_totals(report, spells, first_volume, last_volume, demands, unloaded):
+def check_totals(report, spells, first_volume, last_volume, demands, unloaded, leaked):
     def lost(name):
         return sum(spell[3] for spell in spells if spell[0] == name)
 
@@ -175,9 +188,11 @@ def check_totals(report, spells, first_volume, last_volume, demands, unloaded):
     assert abs(printed("Spilled") - lost("Overflow")) <= Decimal("0.1")
     if unloaded:
         assert abs(printed("Hauled in") - sum(unloaded)) <= Decimal("0.0501")
+    if leaked:
+        assert abs(printed("Leaked") - leaked) <= Decimal("0.1")
 
     # The inflow is measured, so it has the balance's tolerance as well as its rounding.
-    inflow = last_volume - first_volume + delivered + lost("Overflow") - sum(unloaded)
+    inflow = last_volume - first_volume + delivered + lost("Overflow") + leaked - sum(unloaded)
     assert abs(printed("Flowed in") - inflow) <= Decimal("0.051") + (inflow + delivered) / 10**9
 
 
@@ -203,16 +218,17 @@ def haul_lines(hauls):
 
 def check_report(text, site, hauls):
     """Returns how many spells were checked."""
-    area, _, level, supply, rows, demands = site
+    area, _, level, supply, rows, leak, demands = site
     text += haul_lines(hauls)
     report = report_for(text)
-    spells, levels, unloaded = true_run(*site, hauls)
+    spells, levels, unloaded, leaked = true_run(*site, hauls)
     rates = [refill(rows, supply - each) for each in levels]
     try:
         check_spells(report, spells)
         check_readings(report, area, levels, rates, demands)
         check_hauls(report, hauls, unloaded)
-        check_totals(report, spells, level * area, levels[-1] * area, demands, unloaded)
+        check_totals(report, spells, level * area, levels[-1] * area, demands, unloaded, leaked)
+        assert ("\nLeaked " in report) == (leak > 0)
         check_verdict(report)
     except AssertionError:
         print(f"{text}{report}")
@@ -262,21 +278,22 @@ def check_plan(text, site, booked, size, first, last):
 
 
 def site_file(footprint, site):
-    _, height, level, supply, rows, demands = site
+    _, height, level, supply, rows, leak, demands = site
     return (
         f"{footprint}height {height:f}\nstart_level {level:f}\nsupply_level {supply:f}\n"
         + f"demand {' '.join(f'{each:f}' for each in demands)}\n"
         + "".join(f"refill {head:f} {rate:f}\n" for head, rate in rows)
+        + (f"leak {leak:f}\n" if leak else "")
     )
 
 
-checked = checked_with_hauls = 0
-plans = Counter()
+checked = checked_with_hauls = checked_with_leaks = 0
+plans, plans_with_leaks = Counter(), Counter()
 for seed in range(int(os.environ.get("SITES", 200))):
     rng = random.Random(seed)
     side, height, level, supply, rows, demands = random_site(rng)
     for footprint, area in footprints(side):
-        site = area, height, level, supply, rows, demands
+        site = area, height, level, supply, rows, ZERO, demands
         text = site_file(footprint, site)
         checked += check_report(text, site, [])
         checked_with_hauls += check_report(text, site, random_hauls(rng, area * height, demands))
@@ -287,13 +304,27 @@ for seed in range(int(os.environ.get("SITES", 200))):
     slow_rows = [(head, allowed(quarter * rate / rows[-1][1])) for head, rate in rows]
     thirsty = [allowed(quarter * rng.randint(0, 3)) for _ in range(8)]
     for table, wanted in (rows, demands), (slow_rows, thirsty):
-        site = area, height, level, supply, table, wanted
+        site = area, height, level, supply, table, ZERO, wanted
         booked = rng.choice([[], random_hauls(rng, area * height, wanted)])
         size = min(max(int(area * height / rng.choice([1, 3, 1000])), 1), 999999999)
         hours = rng.choice([(0, 23), (rng.randrange(8), rng.randrange(8))])
         plans[check_plan(site_file(footprint, site), site, booked, size, *hours)] += 1
 
+    # For every other seed, the first site and the last plan again, each with a leak.
+    if seed % 2:
+        continue
+    leak, wanted = random_leak(rng, rows, demands)
+    site = area, height, level, supply, rows, leak, wanted
+    for hauls in [], random_hauls(rng, area * height, wanted):
+        checked_with_leaks += check_report(site_file(footprint, site), site, hauls)
+    leak = max(allowed(quarter * rng.randint(1, 4) / 4), TINY)
+    site = area, height, level, supply, slow_rows, leak, thirsty
+    plans_with_leaks[check_plan(site_file(footprint, site), site, booked, size, *hours)] += 1
+
 assert checked >= 300, f"only {checked} spells were checked"
 assert checked_with_hauls >= 300, f"only {checked_with_hauls} spells were checked with hauls"
+assert checked_with_leaks >= 150, f"only {checked_with_leaks} spells were checked with leaks"
 assert len(plans) == 3 and min(plans.values()) >= 30, plans
+assert len(plans_with_leaks) == 3 and min(plans_with_leaks.values()) >= 15, plans_with_leaks
 print(f"{checked} spells match, and {checked_with_hauls} with hauls; plans: {dict(plans)}")
+print(f"with leaks, {checked_with_leaks} spells match; plans: {dict(plans_with_leaks)}")
