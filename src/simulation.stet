@@ -83,6 +83,7 @@ spec fn follow_site(legs: [TimedLeg], site: Site, first: Int, initial: Int, end:
     and (every timed in legs { timed.has_its_hours_demand(site) })
     and (every timed in legs { timed.unloads_its_hauls(capacity) })
     and (every timed in legs { timed.leg.is_possible(capacity) })
+    and (every timed in legs { timed.leg.has_leak(site.leak.value()) })
     and every timed in legs {
       timed.leg.has_refills(capacity, site.refill_when_empty(), site.refill_when_full())
     }
@@ -172,6 +173,7 @@ pub type Simulator { pub readonly site: read Site, pub readonly tank: Tank }
   claim @tank.capacity().value() == @site.true_capacity()
   claim @tank.refill_when_empty() == @site.refill_when_empty()
   claim @tank.refill_when_full() == @site.refill_when_full()
+  claim @tank.leak == @site.leak
 
 pub fn Simulator.new(site: Site) -> Simulator { Simulator { site, tank: Tank(site) } }
 

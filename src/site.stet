@@ -356,8 +356,9 @@ fn Draft.refill_table(self) -> refill.Table {
 }
 
 fn Draft.finish(self) -> Site {
-  // The site has the demand and the rows that were read, and nothing is added to make them fit.
+  // The site has the demand, leak and rows that were read, and nothing is added to make them fit.
   claim if succeeds { result.demand == @demand and @hours_match(result.demand) }
+  claim if succeeds { result.leak == (@settings.get(:leak) else real.zero) }
   claim if succeeds {
     every row in result.refill.rows { @rows.has(row) }
   }

@@ -43,13 +43,16 @@ pub spec fn fits(volume: Real, capacity: Int) -> Bool { 0 <= volume.value() <= c
 
 // A leg stays inside the tank. It's dry just when the tank is empty and the demand is more than the
 // refill, and overflows just when the tank is full and the refill is more than the demand and the
-// leak together.
+// leak together. Nothing leaks while it's dry, and the level stays put while the flows match.
 pub spec fn Leg.is_possible(self, capacity: Int) -> Bool {
   volume = @start_volume.value()
   surplus = @start_refill.value() - @demand.value() - @leak.value()
   fits(@start_volume, capacity)
     and fits(@end_volume, capacity)
     and @hours.value() >= 0
+    and @leak.value() >= 0
+    and (@state != :dry or @leak.value() == 0)
+    and (surplus != 0 or @end_volume.value() == volume)
     and (@state == :dry) == (volume == 0 and @start_refill.value() < @demand.value())
     and (@state == :overflowing) == (volume == capacity and surplus > 0)
     and (@state == :normal or @end_volume.value() == volume and @hours.value() > 0)
@@ -61,6 +64,12 @@ pub spec fn Leg.has_refills(self, capacity: Int, when_empty: Int, when_full: Int
     and (@start_volume.value() != capacity or @start_refill.value() == when_full)
 }
 
+// The leg leaks at the given rate, unless it starts empty and the campers leave less than that.
+pub spec fn Leg.has_leak(self, rate: Int) -> Bool {
+  left = max(@start_refill.value() - @demand.value(), 0)
+  @leak.value() == if @start_volume.value() == 0 { min(rate, left) } else { rate }
+}
+
 pub spec fn Tank.refill_when_empty(self) -> Int { @points[0].refill.value() }
 pub spec fn Tank.refill_when_full(self) -> Int { @points[@points.size - 1].refill.value() }
 
@@ -68,6 +77,7 @@ pub fn Tank.new(site: Site) -> Tank {
   claim result.capacity().value() == site.true_capacity()
   claim result.refill_when_empty() == site.refill_when_empty()
   claim result.refill_when_full() == site.refill_when_full()
+  claim result.leak == site.leak
 
   var levels: List<Real> = [real.zero]
   for row in reverse site.refill.rows {
@@ -141,6 +151,7 @@ pub fn Tank.next_leg(self, volume: Real, demand: Real, hours_left: Real) -> Leg 
   require volume.sign() >= 0, not @capacity().is_below(volume), hours_left.sign() > 0
   claim result.is_possible(@capacity().value())
   claim result.has_refills(@capacity().value(), @refill_when_empty(), @refill_when_full())
+  claim result.has_leak(@leak.value())
   claim result.start_volume == volume and result.demand == demand
   claim result.hours.value() <= hours_left.value()
 
@@ -281,18 +292,44 @@ spec fn is_flow(liters: Int, rate: Int, hours: Real) -> Bool {
   (liters * real.one.value() - rate * hours.value()).abs() < real.one.value()
 }
 
-// Rules 3 and 4 of NOTES.md, by the tank's volume and its table alone, whatever the leg's state.
-pub proof fn amounts_follow_the_table(leg: Leg, capacity: Int, when_empty: Int, when_full: Int) {
+// Rules 3, 4 and 11 of NOTES.md, by the tank's volume and the file alone, whatever the leg's state.
+pub proof fn amounts_follow_the_table(
+  leg: Leg,
+  capacity: Int,
+  when_empty: Int,
+  when_full: Int,
+  leak: Int,
+) {
   require leg.is_possible(capacity), leg.has_refills(capacity, when_empty, when_full)
+  require leg.has_leak(leak)
 
   spec demand = leg.demand.value()
   spec is_empty = leg.start_volume.value() == 0
   spec is_full = leg.start_volume.value() == capacity
   spec drawn = if is_empty { min(demand, when_empty) } else { demand }
-  spec surplus = if is_full { max(when_full - demand - leg.leak.value(), 0) } else { 0 }
+  spec seeping = if is_empty { min(leak, when_empty - drawn) } else { leak }
+  spec surplus = if is_full { max(when_full - demand - leak, 0) } else { 0 }
   claim is_flow(leg.true_delivered(), drawn, leg.hours)
   claim is_flow(leg.true_undelivered(), demand - drawn, leg.hours)
   claim is_flow(leg.true_spilled(), surplus, leg.hours)
+  claim is_flow(leg.true_leaked(), seeping, leg.hours)
+}
+
+// Where the floor or the rim holds the level still, each liter that flows in is counted just once,
+// as delivered, spilled or leaked. So a leak can't drain water that isn't there, or hide in a
+// spill.
+pub proof fn no_liter_is_counted_twice(leg: Leg, capacity: Int, leak: Int) {
+  require leg.is_possible(capacity), leg.has_leak(leak)
+
+  spec spare = leg.start_refill.value() - leg.demand.value() - leak
+  spec is_held = leg.start_volume.value() == 0 and spare < 0
+    or leg.start_volume.value() == capacity and spare > 0
+  spec out = leg.true_delivered() + leg.true_spilled() + leg.true_leaked()
+  claim if is_held { leg.end_volume.value() == leg.start_volume.value() }
+  claim if is_held {
+    (out * real.one.value() - leg.start_refill.value() * leg.hours.value()).abs()
+      < 3 * real.one.value()
+  }
 }
 
 // The volume that a decaying net flow adds in this time.
