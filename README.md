@@ -38,6 +38,7 @@ up from the tank's floor.
     start_hour 12       # the time of day at the start; midnight if it's left out
     refill 1 290        # a head, and the liters an hour that flow in at it
     refill 3 500
+    leak 40             # optional; the liters an hour that seep out of the tank
     hours 5             # optional; the demand has to have just this many numbers
     demand 100 250 900  # the liters wanted in each hour, drawn at a steady rate
     demand 1600 700     # further lines add further hours, and the run ends after the last
@@ -51,6 +52,20 @@ row down to nothing, add `refill 0 0`.
 Give `hours`, and put it above the demand, where it won't be cut off along with it. **Without
 `hours`, a list that's cut short or shifted can't be noticed,** and the tank may then be said to
 last when it doesn't. For example, `1 600` reads as two hours.
+
+## A leak
+`leak 40` says that water seeps out at 40 liters an hour, day and night, and no faster when it's
+deep. The levels, the events, the verdict and any plan allow for it. With it, the example runs dry
+35 minutes sooner, and never overflows. `leak 0` is the same as no leak. A bad or repeated one is
+refused, with its line number.
+
+- The totals add it up as `Leaked`, under `Spilled`. It has no row among the events, and the
+  history's Demand is the campers' alone.
+- A full tank overflows only while the refill is more than the demand and the leak together, and
+  spills what's left after both.
+- **While the tank is empty, campers get the refill first,** and only what they leave of it leaks
+  away. So nothing leaks during a dry spell, and `Leaked` can be less than the rate times the hours.
+  A tank that the leak keeps empty has no dry spell while the refill meets the demand.
 
 ## Loads that you've booked
 `haul 2 17:30 3000` brings 3000 liters on day 2 at 17:30, by the report's clock. The run starts on
@@ -113,11 +128,12 @@ A stretch also ends at each haul. A time such as 20 past has no exact decimal in
 with such a haul, a volume that comes within 1e-80 liters of the floor or the rim counts as a tie.
 
 A plan tries numbers of loads in the same simulator, halving the range each time. Putting each load
-off takes the fewest in all, since a fuller tank refills no faster, and spills sooner.
+off takes the fewest in all, since a fuller tank refills no faster, leaks no slower, and spills
+sooner.
 
 For the volume balance, the inflow is measured separately, by reading the refill table at levels
 along each stretch. The balance may be off by a milliliter, plus a billionth of the water that has
-come in or been delivered. Hauled water counts as water in.
+come in or been delivered. Hauled water counts as water in, and leaked water as water out.
 
 ## What's proved, checked and tested
 What happens while the tank is empty or full is proved, and so is adding it all up. **When it
@@ -136,14 +152,17 @@ any plan all rest on that.
   A stretch that starts empty or full has the table's refill for that level.
 - **A stretch is dry** just when it starts empty with more demand than that refill. It then stays
   empty, campers get just the refill, and the rest is undelivered. Otherwise they get all they want.
-- **A stretch overflows** just when it starts full with more refill than demand. It then stays full
-  and spills just the surplus. No other stretch spills.
+- **A stretch overflows** just when it starts full with more refill than the demand and the leak
+  together. It then stays full and spills just what's left after both. No other stretch spills.
+- **A stretch leaks** at the rate that was read, unless it starts empty and the campers leave less
+  of the refill than that. It then stays empty, and leaks just what they leave. There, and in an
+  overflow, the liters delivered, spilled and leaked add up to just the refill.
 - **The spells** are in order, and every dry or overflowing stretch is in one. A spell has the
   times and the liters of its stretches, holds no other kind, and takes in every neighbor of its
   own kind.
-- **The totals** of water hauled in, delivered, spilled and undelivered are those of the run's
-  stretches, and the spells' liters add up to the last two. The storage is that at the run's start
-  and end. Every liter of demand is either delivered or undelivered.
+- **The totals** of water hauled in, delivered, leaked, spilled and undelivered are those of the
+  run's stretches, and the spells' liters add up to the last two. The storage is that at the run's
+  start and end. Every liter of demand is either delivered or undelivered.
 - **The verdict** starts "The tank lasts" just when no stretch left water undelivered. It always
   does if the refill of an empty tank keeps up with every hour's demand.
 - **A plan** has only whole loads of the truck's size, on hours of the run when it can come. The
@@ -168,9 +187,10 @@ program.
 **Only tested:**
 - **How the level moves between the floor and the rim,** and the refill there. So it isn't proved
   that the tank empties or fills when it should, which is what makes the events right to within a
-  second, or that none is missed. The tests compare the simulator with cases worked by hand, with
-  Torricelli's law, with a plain model that takes one-second steps, and, for extreme sites and near
-  ties, with the same formulas written separately in Python with 250 digits.
+  second, or that none is missed. How long it has water to leak rests on that too. The tests compare
+  the simulator with cases worked by hand, with Torricelli's law, with a plain model that takes
+  one-second steps, and, for extreme sites and near ties, with the same formulas written separately
+  in Python with 250 digits.
 - **That a plan works once it's booked, that no fewer loads in all would do,** and that none exists
   when the report says so, with the time that it gives. Small plans are compared with every way to
   book fewer loads, extreme ones are checked by the Python formulas, and a year's plan is booked
@@ -181,6 +201,7 @@ program.
   options, and that hauls at the same time keep the file's order.
 - **The history's readings, and writing the report as text:** that each spell and haul gets its
   line, that every time is shown to the nearest second, and that the numbers are the right ones.
+  Also that the `Leaked` row is there just when there's a leak.
 
 Time and memory grow with the run's length times the rows of the refill table. A weekend with 20,000
 rows took 2 seconds. A year took under a second with 3 rows, 6 seconds with 300, and 51 seconds and
