@@ -122,11 +122,12 @@ fn Case.run(self) -> ModelRun {
     bounded = unbounded.clamp(0.0, capacity)
     is_dry = unbounded < 0.0
 
-    // For the part of the second that the tank is empty, the leak goes short before the campers do.
+    // For the part of the second that the tank is empty, campers get what's flowing in. Any other
+    // water that's missing is water that didn't leak.
     empty_part = if is_dry { unbounded / (unbounded - volume) } else { 0.0 }
-    not_leaked = min((unbounded - bounded).abs(), empty_part * @leak / 3600.0)
-    excess = (unbounded - bounded).abs() - not_leaked
-    run.leaked += @leak / 3600.0 - not_leaked
+    shortfall = empty_part * max(demand - @refill(0.0), 0.0) / 3600.0
+    excess = if is_dry { shortfall } else { unbounded - bounded }
+    run.leaked += @leak / 3600.0 - if is_dry { -unbounded - shortfall } else { 0.0 }
     run.delivered += demand / 3600.0 - if is_dry { excess } else { 0.0 }
     if excess > float_noise {
       if not (run.spells.last() is some(last)
@@ -193,6 +194,18 @@ test "they match it with hauls too" (seed: u32) {
 
 test "they match it with a leak too" (seed: u32) {
   expect_to_match_model(random_case_with_leak(seed))
+}
+
+test "they match it when a leak empties a tank whose refill just meets the demand" {
+  expect_to_match_model(Case {
+    side: 0.5,
+    height: 0.5,
+    start_level: 0.3,
+    supply_level: 1.9,
+    rows: [(0.2, 300.0), (0.3, 300.0), (1.1, 700.0), (1.3, 1200.0), (2.1, 1600.0)],
+    demand: [2000.0, 1800.0, 1100.0, 1500.0, 900.0, 1900.0, 600.0, 2100.0],
+    leak: 300.0,
+  })
 }
 
 test "the random cases have plenty of both kinds of spell" {
