@@ -136,9 +136,12 @@ along each stretch. The balance may be off by a milliliter, plus a billionth of 
 come in or been delivered. Hauled water counts as water in, and leaked water as water out.
 
 ## What's proved, checked and tested
-What happens while the tank is empty or full is proved, and so is adding it all up. **When it
-becomes empty or full is only tested.** The times of the spells, the liters lost, the verdict and
-any plan all rest on that.
+What happens while the tank stays empty or full is proved, and so is adding it all up. **How the
+level moves in between is only tested, and that includes how fast a leak lowers it.** The times of
+the spells, the liters lost, the verdict and any plan all rest on that.
+
+A run is worked out in *stretches* of an hour or less, each with one demand. A *spell* is a dry
+spell or an overflow.
 
 **Proved,** of the site as it was read, for every run that finishes, and but for rounding in the
 100th place:
@@ -154,21 +157,26 @@ any plan all rest on that.
   empty, campers get just the refill, and the rest is undelivered. Otherwise they get all they want.
 - **A stretch overflows** just when it starts full with more refill than the demand and the leak
   together. It then stays full and spills just what's left after both. No other stretch spills.
-- **A stretch leaks** at the rate that was read, unless it starts empty and the campers leave less
-  of the refill than that. It then stays empty, and leaks just what they leave. There, and in an
-  overflow, the liters delivered, spilled and leaked add up to just the refill.
-- **The spells** are in order, and every dry or overflowing stretch is in one. A spell has the
-  times and the liters of its stretches, holds no other kind, and takes in every neighbor of its
-  own kind.
+- **The leak is counted** at your rate in every stretch, unless the tank starts it empty and the
+  campers leave less of the refill than that. The tank then stays empty, and just what they leave
+  is counted.
+- **No liter is counted twice** while the tank overflows, or while the demand and the leak keep it
+  empty: the liters delivered, spilled and leaked add up to just the refill.
+- **The spells** are in order, and every dry or overflowing stretch is in one. A spell is an
+  unbroken series of dry stretches, or of overflowing ones, with their times and liters. It's never
+  reported in pieces.
 - **The totals** of water hauled in, delivered, leaked, spilled and undelivered are those of the
   run's stretches, and the spells' liters add up to the last two. The storage is that at the run's
   start and end. Every liter of demand is either delivered or undelivered.
 - **The verdict** starts "The tank lasts" just when no stretch left water undelivered. It always
-  does if the refill of an empty tank keeps up with every hour's demand.
+  does if the refill of an empty tank keeps up with every hour's demand, however large the leak. So
+  a tank can "last" while it stands empty.
 - **A plan** has only whole loads of the truck's size, on hours of the run when it can come. The
   report is of your site with nothing added but a plan's loads, so "The tank lasts if you order" is
-  said only of a run that has them and leaves nothing undelivered. The search at one chance settles
-  on a number of loads only if a trial of it lasts, and it's 0 or a trial of one fewer runs dry.
+  said only of a run that has them and leaves nothing undelivered.
+- **The search for how many loads to bring** stops at a number whose trial lasts, where that's 0 or
+  a trial of one fewer runs dry. Otherwise it gives up. That the trials are right, and that the plan
+  uses their answers, is only tested.
 - **The report** ends with tables made from those spells and totals, and then that verdict.
 - **A site is accepted** only if it has some demand, starts no higher than the rim, and has a table
   that never gives less flow for more head. At every level from the floor up to the rim or the
@@ -200,8 +208,9 @@ program.
 - **Reading** the file's lines and numbers, and pointing out their mistakes. Also reading the
   options, and that hauls at the same time keep the file's order.
 - **The history's readings, and writing the report as text:** that each spell and haul gets its
-  line, that every time is shown to the nearest second, and that the numbers are the right ones.
-  Also that the `Leaked` row is there just when there's a leak.
+  line, that every time is shown to the nearest second, and that the numbers are the right ones,
+  including the verdict's time and its number of loads. Also that the `Leaked` row is there just
+  when there's a leak.
 
 Time and memory grow with the run's length times the rows of the refill table. A weekend with 20,000
 rows took 2 seconds. A year took under a second with 3 rows, 6 seconds with 300, and 51 seconds and
