@@ -747,3 +747,101 @@ test "a plan allows for a leak" with scenarios {
     expect run_command("- --truck 500", input) == CommandResult { stdout: expected }
   })
 }
+
+// A cube whose refill is 100 liters an hour at any level.
+const slow_cube = "{cube_size}supply_level 2\nrefill 0 100\nrefill 2 100\n"
+
+test "a plan says that its truck's hours run overnight" with scenarios {
+  expected = """
+    Time            Level m  Stored L  Refill L/h  Demand L/h
+    day 1 17:00:00    1.000    1000.0       100.0       600.0  |####################|
+    day 1 18:00:00    0.500     500.0       100.0       600.0  |##########          |
+    day 1 19:00:00    0.500     500.0       100.0       600.0  |##########          |
+    day 1 20:00:00    0.000       0.0       100.0       600.0  |                    |
+
+    Haul     Arrives         Loads  Liters  Unloaded
+    Planned  day 1 19:00:00      1   500.0     500.0
+
+    No dry spells or overflows.
+
+    Totals               Liters
+    Stored at the start  1000.0
+    Flowed in             300.0
+    Hauled in             500.0
+    Delivered            1800.0
+    Spilled                 0.0
+    Stored at the end       0.0
+    Undelivered             0.0
+    The volume balance holds: it's off by 0.000000 L, and 0.001003 L is allowed.
+
+    The tank lasts if you order 1 load.
+    The truck is taken to come only on the hour, from 08:00 through 05:00 the next day.
+
+    """
+  input = "{slow_cube}start_level 1\nstart_hour 17\ndemand 600 600 600\n"
+  with_tool(() => {
+    expect run_command("- --truck 500 --truck-hours 8-5", input)
+      == CommandResult { stdout: expected }
+  })
+}
+
+test "a plan says that its truck comes once a day" with scenarios {
+  expected = """
+    Time            Level m  Stored L  Refill L/h  Demand L/h
+    day 1 09:00:00    0.500     500.0       100.0       600.0  |##########          |
+    day 1 10:00:00    0.000       0.0       100.0       600.0  |                    |
+
+    Haul     Arrives         Loads  Liters  Unloaded
+    Planned  day 1 09:00:00      1   500.0     500.0
+
+    No dry spells or overflows.
+
+    Totals               Liters
+    Stored at the start     0.0
+    Flowed in             100.0
+    Hauled in             500.0
+    Delivered             600.0
+    Spilled                 0.0
+    Stored at the end       0.0
+    Undelivered             0.0
+    The volume balance holds: it's off by 0.000000 L, and 0.001001 L is allowed.
+
+    The tank lasts if you order 1 load.
+    The truck is taken to come only on the hour, at 09:00 each day.
+
+    """
+  input = "{slow_cube}start_level 0\nstart_hour 9\ndemand 600\n"
+  with_tool(() => {
+    expect run_command("- --truck 500 --truck-hours 9-9", input)
+      == CommandResult { stdout: expected }
+  })
+}
+
+test "a truck that's no use is said to come only on the hour" with scenarios {
+  expected = """
+    Time            Level m  Stored L  Refill L/h  Demand L/h
+    day 1 00:00:00    1.000    1000.0       100.0      1600.0  |####################|
+    day 1 01:00:00    0.000       0.0       100.0      1600.0  |                    | dry
+
+    Event      Starts          Ends              Lasts  Liters
+    Dry spell  day 1 00:40:00  day 1 01:00:00  0:20:00   500.0  undelivered, and still going when the run ends
+
+    Totals               Liters
+    Stored at the start  1000.0
+    Flowed in             100.0
+    Delivered            1100.0
+    Spilled                 0.0
+    Stored at the end       0.0
+    Undelivered           500.0
+    The volume balance holds: it's off by 0.000000 L, and 0.001001 L is allowed.
+
+    The tank doesn't last: it first runs dry on day 1 00:40:00.
+    Even topped up whenever the truck can come, it runs dry on day 1 00:40:00.
+    The truck is taken to come only on the hour, from 00:00 through 23:00.
+
+    """
+  input = "{slow_cube}start_level 1\ndemand 1600\n"
+  with_tool(() => {
+    expect run_command("- --truck 500", input) == CommandResult { stdout: expected }
+  })
+}
