@@ -845,3 +845,38 @@ test "a truck that's no use is said to come only on the hour" with scenarios {
     expect run_command("- --truck 500", input) == CommandResult { stdout: expected }
   })
 }
+
+// Describes the times of a report's planned loads as the truck's hours.
+fn hours_of_loads(printed: Str) -> Text {
+  rows = printed.lines().filter(line => line.starts_with("Planned"))
+  [_, _, first_day, first, ..] = rows[0].words().list() else panic("a row has a time")
+  [_, _, last_day, last, ..] = rows[rows.size - 1].words().list() else panic("a row has a time")
+  if rows.size == 1 { return "at {first[..5]} each day" }
+  "from {first[..5]} through {last[..5]}{if first_day == last_day { "" } else { " the next day" }}"
+}
+
+test "a report gives just the hours that its truck comes in, if it needs one" (
+  hours: plan.Hours?,
+  start_hour: site.HourOfDay,
+  has_leak: Bool,
+) with scenarios {
+  command = if hours is some(given) { "- --truck 1 --truck-hours {given}" } else { "- --truck 1" }
+  empty = "{slow_cube}start_level 0\n{if has_leak { "leak 5\n" } else { "" }}"
+  whole_day = "demand{" 110".repeat(24)}"
+  with_tool(() => {
+    // This tank needs loads at every chance, for a day from the truck's first.
+    every_chance = run_command(command, "{empty}start_hour {hours?.first else 0}\n{whole_day}")
+    line = "The truck is taken to come only on the hour, {hours_of_loads(every_chance.stdout)}.\n"
+    expect every_chance.stdout.contains(" loads.\n{line}")
+    expect every_chance.stdout.count("The truck") == 1
+
+    hopeless = "{empty}start_hour {start_hour}\ndemand 999999999"
+    expect run_command(command, hopeless).stdout
+      == run_command("-", hopeless).stdout
+        + "Even topped up whenever the truck can come, it runs dry on day 1 "
+        + "{start_hour.zero_pad(2)}:00:00.\n{line}"
+
+    booked = "{empty}start_hour {start_hour}\nhaul 1 {start_hour.zero_pad(2)}:00 900\n{whole_day}"
+    expect run_command(command, booked) == run_command("-", booked)
+  })
+}
