@@ -26,7 +26,9 @@
    at times when the truck can come, would do.
 10. Every liter unloaded is in the balance, and no load overfills the tank.
 11. Every liter that leaks away is in `Leaked`, once, and is never counted as delivered or spilled.
-12. A file with no leak, or with `leak 0`, gives the report that it did before there were leaks.
+12. A file with no leak, or with `leak 0`, gives the report that it did before there were leaks, but
+    for what the rules below ask of every report.
+13. A report that plans loads, or says that none would do, gives just the truck's hours that it used.
 
 ## Other rules that a user would notice
 - A dry spell is a time when the tank is empty and the demand is more than the refill. An overflow

@@ -87,29 +87,36 @@ fits. The totals add that up as `Hauled in`, and `Flowed in` is the refill alone
 `--truck 3000` plans loads of 3000 liters, on top of those booked. The size is a whole number from 1
 to 999999999. The truck can come on the hour, including the run's start but not its end.
 `--truck-hours 8-17` limits that to 08:00 through 17:00 each day, and needs `--truck`. Both hours
-are 0 to 23, so `9-9` is once a day, and `22-5` runs past midnight. With
-`--truck 3000 --truck-hours 8-17`, the example gives:
+are 0 to 23, so `9-9` is once a day, and `22-5` runs past midnight. **Office hours are `8-17`,**
+and `8-5` is 08:00 through 05:00 the next day.
+
+With `--truck 3000 --truck-hours 8-17`, the example gives:
 
     Haul     Arrives         Loads  Liters  Unloaded
     Planned  day 2 17:00:00      1  3000.0    3000.0
     Planned  day 3 10:00:00      1  3000.0    3000.0
 
     The tank lasts if you order 2 loads.
+    The truck is taken to come only on the hour, from 08:00 through 17:00.
 
 Each time the truck can come, after any haul booked for that moment, it brings the fewest loads,
 perhaps none, that get the tank to its next chance or the run's end with no dry spell. That allows
 for the hauls booked in between. The report shows the run with those loads, and its verdict counts
-only the planned ones.
+only the planned ones. It then gives the truck's hours, which are `0-23` without `--truck-hours`.
 
 **A plan leaves no margin.** Each load comes at the last chance, and the tank may be just empty when
 it does. With a late truck, a short load or a little more demand, it can run dry. For a margin, plan
 with more demand than you expect.
 
 If no load is needed, the report is as without `--truck`. So it is if no plan can make the tank
-last, but for one more last line, and the exit code is still 0. The line says when the first dry
-spell would start if the tank were filled at every chance. For the example with `9-9`, it's:
+last, but for two more last lines, and the exit code is still 0. They say when the first dry spell
+would start if the tank were filled at every chance, and when those chances are. For the example
+with `9-9`, they're:
 
     Even topped up whenever the truck can come, it runs dry on day 2 20:55:41.
+    The truck is taken to come only on the hour, at 09:00 each day.
+
+A load at another time, such as half past, may still save the tank. Try it as a `haul` line.
 
 ## Limits
 - **The supply's level is fixed,** like a spring or a lake. For a supply that gets drawn down, the

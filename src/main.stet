@@ -7,7 +7,6 @@ import system
 import ./balance
 import ./history
 import ./plan
-import ./real { Real }
 import ./report
 import ./simulation
 import ./site
@@ -39,7 +38,11 @@ import ./site
 // start but not its end. Each time, after any booked haul, it brings the fewest loads that get the
 // tank to its next chance or the run's end. The report shows the run with those loads, and says
 // how many to order. If no plan can make the tank last, the report is as without --truck, and adds
-// when it would run dry even if it were topped up at every chance.
+// when it would run dry even if it were topped up at every chance. Either way, it then gives the
+// truck's hours that it used. If no load is needed, the report is as without --truck.
+//
+// --truck-hours is by the 24-hour clock, and is 0-23 if it's left out. Office hours are 8-17, while
+// 8-5 is 08:00 through 05:00 the next day.
 //
 // A plan leaves no margin: with a late truck or a little more demand, the tank can run dry.
 data Options {
@@ -76,9 +79,16 @@ claim never uses Stdout except [io.with_stdout, cli.read, cli.report]
 claim before print_report(campground, run, _, _) {
   run.is_of(campground) and any read_site(_) returned as_read {
     campground == as_read or any plan.make(planned_for, _) returned made {
-      planned_for == as_read and made is :order(hauls) and campground.adds_hauls(as_read, hauls)
+      planned_for == as_read
+        and made.advice is :order(hauls)
+        and campground.adds_hauls(as_read, hauls)
     }
   }
+}
+
+// The report is given the plan that was made, and so the truck's hours that it was made for.
+claim before print_report(_, _, _, shown) {
+  every plan.make(_, _) returned made { shown == made }
 }
 
 fn read_site(file: cli.FileOrDash) -> site.Site {
@@ -97,7 +107,7 @@ fn print_report(
   campground: site.Site,
   run: simulation.Run,
   interval: Interval,
-  dry_if_topped_up: Real? = none,
+  truck_plan: plan.Plan? = none,
 ) {
   claim before io.with_stdout(_) { balance.audit(campground, run) returned _ }
 
@@ -140,23 +150,22 @@ fn print_report(
     if not campground.hauls.is_empty() { add("\n{report.haul_table(campground, run.arrivals())}") }
     add("\n{report.spell_table(campground, spells)}")
     add("\n{report.totals_table(campground, ledger)}")
-    add("\n{report.verdict(campground, spells, dry_if_topped_up)}")
+    add("\n{report.verdict(campground, spells, truck_plan)}")
   }) catch e {
     fail Failure { exit: :lost_output, message: "the output is incomplete: {e}" }
   }
 }
 
 fn simulate_file(options: Options) {
-  var campground = read_site(options.file), dry_if_topped_up: Real? = none
+  var campground = read_site(options.file), truck_plan: plan.Plan? = none
   if options.truck is some(liters) {
     truck = plan.Truck { liters, hours: options.truck_hours else plan.all_day }
-    match plan.make(campground, truck) {
-      :order(hauls) => campground = campground.with_hauls(hauls)
-      :hopeless(time) => dry_if_topped_up = time
-    }
+    made = plan.make(campground, truck)
+    if made.advice is :order(hauls) { campground = campground.with_hauls(hauls) }
+    truck_plan = made
   }
 
-  print_report(campground, simulation.simulate(campground), options.interval, dry_if_topped_up)
+  print_report(campground, simulation.simulate(campground), options.interval, truck_plan)
 }
 
 fn main() -> u8 {

@@ -386,6 +386,7 @@ test "a plan for the weekend" with scenarios {
     The volume balance holds: it's off by 0.000000 L, and 0.001055 L is allowed.
 
     The tank lasts if you order 2 loads.
+    The truck is taken to come only on the hour, from 08:00 through 17:00.
 
     """
   input = "diameter 2\nheight 1.8\nstart_level 1.5\nsupply_level 3\nstart_hour 12\n"
@@ -431,6 +432,7 @@ test "planned loads go on top of those booked" with scenarios {
     The volume balance holds: it's off by 0.000000 L, and 0.001007 L is allowed.
 
     The tank lasts if you order 4 loads.
+    The truck is taken to come only on the hour, from 23:00 through 01:00 the next day.
 
     """
   input = "{cube_size}start_level 0.5\n{flat_supply}start_hour 22\n"
@@ -464,6 +466,7 @@ test "a plan of one load" with scenarios {
     The volume balance holds: it's off by 0.000000 L, and 0.001002 L is allowed.
 
     The tank lasts if you order 1 load.
+    The truck is taken to come only on the hour, from 00:00 through 23:00.
 
     """
   input = "{cube_size}start_level 0.2\n{flat_supply}demand 400 900\n"
@@ -495,6 +498,7 @@ test "a tank that no plan can save" with scenarios {
 
     The tank doesn't last: it first runs dry on day 1 17:30:00.
     Even topped up whenever the truck can come, it runs dry on day 1 19:30:00.
+    The truck is taken to come only on the hour, from 08:00 through 17:00.
 
     """
   input = "{cube_size}start_level 0.5\n{flat_supply}start_hour 16\ndemand 600 700 700 700\n"
@@ -504,13 +508,14 @@ test "a tank that no plan can save" with scenarios {
   })
 }
 
-test "a truck that isn't needed changes nothing, and one that's no use adds a line" with scenarios {
+test "a truck that isn't needed changes nothing, and a useless one adds two lines" with scenarios {
   start = "{cube_size}{steady_supply}start_level 0.5\n{each("", "haul 1 00:10 50\n")}demand"
   with_tool(() => {
     expect run_command("- --truck 5", "{start} 1100") == run_command("-", "{start} 1100")
     expect run_command("- --truck 5", "{start} 1400 2600").stdout
       == run_command("-", "{start} 1400 2600").stdout
         + "Even topped up whenever the truck can come, it runs dry on day 1 01:30:00.\n"
+        + "The truck is taken to come only on the hour, from 00:00 through 23:00.\n"
   })
 }
 
@@ -739,6 +744,7 @@ test "a plan allows for a leak" with scenarios {
     The volume balance holds: it's off by 0.000000 L, and 0.001003 L is allowed.
 
     The tank lasts if you order 1 load.
+    The truck is taken to come only on the hour, from 00:00 through 23:00.
 
     """
   input = "{trough}start_level 0.5\nstart_hour 8\nhaul 1 08:30 200\n"

@@ -45,7 +45,10 @@ fn Truck.can_come(self, site: Site, hour: Int) -> Bool {
 }
 
 // The loads to order, or else when the tank runs dry even if it's filled at every chance.
-pub type Plan = order(List<Haul>) | hopeless(Real)
+pub type Advice = order(List<Haul>) | hopeless(Real)
+
+// The advice holds only for a truck that comes in these hours, so the two are kept together.
+pub data Plan { advice: Advice, hours: Hours }
 
 // The haul is a whole number of the truck's loads, on an hour of the run when it can come.
 pub spec fn Truck.can_bring(self, site: Site, haul: Haul) -> Bool {
@@ -58,7 +61,8 @@ pub spec fn Truck.can_bring(self, site: Site, haul: Haul) -> Bool {
 }
 
 pub fn make(site: Site, truck: Truck) -> Plan {
-  claim if result is :order(hauls) {
+  claim result.hours == truck.hours
+  claim if result.advice is :order(hauls) {
     every haul in hauls { truck.can_bring(site, haul) }
   }
 
@@ -78,7 +82,7 @@ pub fn make(site: Site, truck: Truck) -> Plan {
     // Every earlier wait was survived on less, so a tank that's always filled first runs dry here.
     volume = match outcome {
       :lasts(left) => left
-      :runs_dry(time) => return :hopeless(time)
+      :runs_dry(time) => return Plan { advice: :hopeless(time), hours: truck.hours }
     }
 
     if loads > 0 {
@@ -89,7 +93,7 @@ pub fn make(site: Site, truck: Truck) -> Plan {
     hour = end
   }
 
-  :order(hauls)
+  Plan { advice: :order(hauls), hours: truck.hours }
 }
 
 fn Truck.liters_in(self, loads: Int) -> Real { real.whole(loads * @liters) }

@@ -3,7 +3,7 @@ import ./samples { cube, sloping_supply, steady_supply }
 
 // Describes a plan by the hours of the run and their loads.
 fn plan_for(lines: Str, liters: LoadSize, hours: Hours = all_day) -> Text {
-  match make(cube("{steady_supply}{lines}"), Truck { liters, hours }) {
+  match make(cube("{steady_supply}{lines}"), Truck { liters, hours }).advice {
     :order(hauls) => hauls.map(haul => "{haul.minute / 60}: {haul.planned_loads()}").join(", ")
     :hopeless(time) => "dry at {time}"
   }
@@ -44,8 +44,11 @@ test "a tank that can't be saved runs dry when a full one would" {
 test "a load for a vast tank is counted by the demand" {
   text = "length 999999999\nwidth 999999999\nheight 999999999\nstart_level 0\nsupply_level 0\n"
     + "refill 0 0\ndemand{" 999999999".repeat(24)}"
-  :order([haul]) = make(site.parse(text), Truck { liters: 1, hours: Hours { first: 0, last: 0 } })
-    else panic("there's one order")
+  :order([haul]) = make(site.parse(text), Truck {
+    liters: 1,
+    hours: Hours { first: 0, last: 0 },
+  }).advice else panic("there's one order")
+
   expect haul.planned_loads() == 23_999_999_976
 }
 
@@ -53,7 +56,7 @@ test "a plan makes up for the leak, even if that's more than the demand" {
   expect plan_for("leak 50\nstart_level 0.5\ndemand 900 900 900", 100) == "1: 2, 2: 4"
 
   text = "supply_level 0\nrefill 0 0\nleak 300\nstart_level 0\ndemand 0 0 10"
-  :order([haul]) = make(cube(text), Truck { liters: 1, hours: Hours { first: 0, last: 0 } })
+  :order([haul]) = make(cube(text), Truck { liters: 1, hours: Hours { first: 0, last: 0 } }).advice
     else panic("there's one order")
   expect haul.planned_loads() == 910
 }
@@ -107,7 +110,7 @@ fn Case.can_last(self, booked: List<Int>, spare: Int) -> Bool {
 
 fn expect_the_best_plan(case: Case) {
   topped_up = case.first_dry(case.chances, 1000)
-  match make(cube(case.text), case.truck) {
+  match make(cube(case.text), case.truck).advice {
     :hopeless(time) => expect topped_up == time
     :order(hauls) => {
       hours = hauls.flat_map(haul => List.filled(haul.planned_loads(), haul.minute / 60))
@@ -131,7 +134,7 @@ test "that holds with a leak too" (seed: u32) {
 test "the random cases have plenty of plans, and of tanks that can't be saved" {
   plans = List.filled_by(100, seed => {
     case = random_case(u32(seed))
-    make(cube(case.text), case.truck)
+    make(cube(case.text), case.truck).advice
   })
 
   expect plans.count(plan => plan is :order(hauls) and hauls.size >= 2) >= 10

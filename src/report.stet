@@ -2,6 +2,7 @@
 import unicode
 import ./balance { Imbalance, Ledger }
 import ./display
+import ./plan { Hours, Plan }
 import ./real { Real }
 import ./simulation { Arrival, Spell }
 import ./site { Site }
@@ -95,22 +96,43 @@ pub spec fn says_it_lasts(verdict: Str) -> Bool {
   verdict.starts_with("The tank lasts")
 }
 
-// Answers the question that the manager came with. The time is given if no plan can save the tank.
-pub fn verdict(site: Site, spells: [Spell], dry_if_topped_up: Real? = none) -> Text {
+// Answers the question that the manager came with, and then says what any plan rests on.
+pub fn verdict(site: Site, spells: [Spell], truck_plan: Plan? = none) -> Text {
   claim says_it_lasts(result) == not simulation.has_dry_spell(spells)
 
+  notes = if truck_plan is some(made) { plan_notes(site, made) } else { "" }
   first = spells.first_where(spell => spell.state == :dry) else {
     loads = site.hauls.sum(haul => haul.planned_loads())
     if loads == 0 { return "The tank lasts: all of the demand is met.\n" }
-    return "The tank lasts if you order {loads} {if loads == 1 { "load" } else { "loads" }}.\n"
+    noun = if loads == 1 { "load" } else { "loads" }
+    return "The tank lasts if you order {loads} {noun}.\n{notes}"
   }
 
   when = display.clock(site, display.nearest_second(first.start))
-  last_line = if dry_if_topped_up is some(time) { even_topped_up(site, time) } else { "" }
-  "The tank doesn't last: it first runs dry on {when}.\n{last_line}"
+  "The tank doesn't last: it first runs dry on {when}.\n{notes}"
+}
+
+fn plan_notes(site: Site, made: Plan) -> Text {
+  match made.advice {
+    :order([]) => ""
+    :order(_) => truck_hours(made.hours)
+    :hopeless(time) => even_topped_up(site, time) + truck_hours(made.hours)
+  }
 }
 
 fn even_topped_up(site: Site, runs_dry: Real) -> Text {
   when = display.clock(site, display.nearest_second(runs_dry))
   "Even topped up whenever the truck can come, it runs dry on {when}.\n"
+}
+
+fn truck_hours(hours: Hours) -> Text {
+  first = "{hours.first.zero_pad(2)}:00"
+  last = "{hours.last.zero_pad(2)}:00{if hours.last < hours.first { " the next day" } else { "" }}"
+  when = if hours.first == hours.last {
+    "at {first} each day"
+  } else {
+    "from {first} through {last}"
+  }
+
+  "The truck is taken to come only on the hour, {when}.\n"
 }

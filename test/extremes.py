@@ -242,13 +242,22 @@ def first_dry(site, hauls):
     return next(starts, Decimal("Infinity"))
 
 
+def hours_line(hours):
+    """Describes a day's chances, which are in hours since the midnight before the first."""
+    first, last = (f"{hour % 24:02}:00" for hour in (hours[0], hours[-1]))
+    when = f"at {first} each day" if len(hours) == 1 else f"from {first} through {last}"
+    next_day = " the next day" * (hours[-1] >= 24)
+    return f"The truck is taken to come only on the hour, {when}{next_day}.\n"
+
+
 def check_plan(text, site, booked, size, first, last):
     """Holds a plan to the rule, one order at a time. Returns which kind of answer it was."""
     area, height, *_, demands = site
     text += haul_lines(booked)
     report = report_for(text, "--truck", str(size), "--truck-hours", f"{first}-{last}")
     context = f"--truck {size} --truck-hours {first}-{last}\n{text}{report}"
-    times_of_day = [hour % 24 for hour in range(first, last + 1 + 24 * (last < first))]
+    shift = range(first, last + 1 + 24 * (last < first))
+    times_of_day = [hour % 24 for hour in shift]
     chances = [hour for hour in range(len(demands)) if hour % 24 in times_of_day]
 
     if first_dry(site, booked).is_infinite():
@@ -257,11 +266,13 @@ def check_plan(text, site, booked, size, first, last):
 
     topped_up = first_dry(site, booked + [(60 * hour, area * height) for hour in chances])
     if topped_up.is_finite():
-        plain, when = report.split("Even topped up whenever the truck can come, it runs dry on ")
+        plain, rest = report.split("Even topped up whenever the truck can come, it runs dry on ")
+        when, last_line = rest.split("\n", 1)
         day, hour, minute, second = map(int, re.findall(r"\d+", when))
         seconds = (((day - 1) * 24 + hour) * 60 + minute) * 60 + second
         assert plain == report_for(text), context
         assert abs(seconds - topped_up * 3600) <= Decimal("0.501"), context
+        assert last_line == hours_line(shift), context
         return "hopeless"
 
     hauls, total = list(booked), 0
@@ -273,7 +284,8 @@ def check_plan(text, site, booked, size, first, last):
         hauls.append((60 * hour, Decimal(loads * size)))
         total += loads
     assert first_dry(site, hauls).is_infinite(), context
-    assert report.endswith(f"lasts if you order {total} load{'s' * (total != 1)}.\n"), context
+    verdict = f"lasts if you order {total} load{'s' * (total != 1)}.\n"
+    assert report.endswith(verdict + hours_line(shift)), context
     return "planned"
 
 

@@ -38,7 +38,8 @@ awk '/^hours/ { $2 *= 163 } { print } /^demand/ { demand = demand $0 "\n" }
 awk '/^Planned/ { for (i = 0; i < $5; i++) print "haul", $3, substr($4, 1, 5), 1 }' \
   planned.out >> year
 grep -qx "The tank lasts if you order $(grep -c '^haul' year) loads." planned.out
+grep -qx 'The truck is taken to come only on the hour, from 00:00 through 23:00.' planned.out
 "$PROGRAM" year > booked.out
 grep -qx 'The tank lasts: all of the demand is met.' booked.out
-grep -Ev '^(Haul  |Planned|The tank lasts)' planned.out > planned.rest
+grep -Ev '^(Haul  |Planned|The tank lasts|The truck)' planned.out > planned.rest
 grep -Ev '^(Haul  |Booked|The tank lasts)' booked.out | diff planned.rest -
