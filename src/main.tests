@@ -791,7 +791,7 @@ test "a plan says that its truck's hours run overnight" with scenarios {
   })
 }
 
-test "a plan says that its truck comes once a day" with scenarios {
+test "a plan says that its truck comes once a day, and that it has no margin" with scenarios {
   expected = """
     Time            Level m  Stored L  Refill L/h  Demand L/h
     day 1 09:00:00    0.500     500.0       100.0       600.0  |##########          |
@@ -814,6 +814,7 @@ test "a plan says that its truck comes once a day" with scenarios {
 
     The tank lasts if you order 1 load.
     The truck is taken to come only on the hour, at 09:00 each day.
+    The plan adds no margin: with a late truck or more demand, the tank can run dry.
 
     """
   input = "{slow_cube}start_level 0\nstart_hour 9\ndemand 600\n"
