@@ -862,7 +862,7 @@ fn hours_of_loads(printed: Str) -> Text {
   "from {first[..5]} through {last[..5]}{if first_day == last_day { "" } else { " the next day" }}"
 }
 
-test "a report gives just the hours that its truck comes in, if it needs one" (
+test "a report gives just the hours of a truck that's needed, and warns of just the plans" (
   hours: plan.Hours?,
   start_hour: site.HourOfDay,
   has_leak: Bool,
@@ -874,7 +874,8 @@ test "a report gives just the hours that its truck comes in, if it needs one" (
     // This tank needs loads at every chance, for a day from the truck's first.
     every_chance = run_command(command, "{empty}start_hour {hours?.first else 0}\n{whole_day}")
     line = "The truck is taken to come only on the hour, {hours_of_loads(every_chance.stdout)}.\n"
-    expect every_chance.stdout.contains(" loads.\n{line}")
+    warning = "The plan adds no margin: with a late truck or more demand, the tank can run dry.\n"
+    expect every_chance.stdout.ends_with(" loads.\n{line}{warning}")
     expect every_chance.stdout.count("The truck") == 1
 
     hopeless = "{empty}start_hour {start_hour}\ndemand 999999999"

@@ -285,7 +285,8 @@ def check_plan(text, site, booked, size, first, last):
         total += loads
     assert first_dry(site, hauls).is_infinite(), context
     verdict = f"lasts if you order {total} load{'s' * (total != 1)}.\n"
-    assert report.endswith(verdict + hours_line(shift)), context
+    warning = "The plan adds no margin: with a late truck or more demand, the tank can run dry.\n"
+    assert report.endswith(verdict + hours_line(shift) + warning), context
     return "planned"
 
 
