@@ -29,6 +29,7 @@
 12. A file with no leak, or with `leak 0`, gives the report that it did before there were leaks, but
     for what the rules below ask of every report.
 13. A report that plans loads, or says that none would do, gives just the truck's hours that it used.
+    One that plans loads ends with a warning that the plan adds no margin.
 
 ## Other rules that a user would notice
 - A dry spell is a time when the tank is empty and the demand is more than the refill. An overflow

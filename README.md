@@ -98,15 +98,16 @@ With `--truck 3000 --truck-hours 8-17`, the example gives:
 
     The tank lasts if you order 2 loads.
     The truck is taken to come only on the hour, from 08:00 through 17:00.
+    The plan adds no margin: with a late truck or more demand, the tank can run dry.
 
 Each time the truck can come, after any haul booked for that moment, it brings the fewest loads,
 perhaps none, that get the tank to its next chance or the run's end with no dry spell. That allows
 for the hauls booked in between. The report shows the run with those loads, and its verdict counts
 only the planned ones. It then gives the truck's hours, which are `0-23` without `--truck-hours`.
 
-**A plan leaves no margin.** Each load comes at the last chance, and the tank may be just empty when
-it does. With a late truck, a short load or a little more demand, it can run dry. For a margin, plan
-with more demand than you expect.
+**A plan leaves no margin,** and a report with planned loads ends by saying so. Each load comes at
+the last chance, and the tank may be just empty when it does. With a late truck, a short load or a
+little more demand, it can run dry. For a margin, plan with more demand than you expect.
 
 If no load is needed, the report is as without `--truck`. So it is if no plan can make the tank
 last, but for two more last lines, and the exit code is still 0. They say when the first dry spell

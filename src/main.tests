@@ -387,6 +387,7 @@ test "a plan for the weekend" with scenarios {
 
     The tank lasts if you order 2 loads.
     The truck is taken to come only on the hour, from 08:00 through 17:00.
+    The plan adds no margin: with a late truck or more demand, the tank can run dry.
 
     """
   input = "diameter 2\nheight 1.8\nstart_level 1.5\nsupply_level 3\nstart_hour 12\n"
@@ -433,6 +434,7 @@ test "planned loads go on top of those booked" with scenarios {
 
     The tank lasts if you order 4 loads.
     The truck is taken to come only on the hour, from 23:00 through 01:00 the next day.
+    The plan adds no margin: with a late truck or more demand, the tank can run dry.
 
     """
   input = "{cube_size}start_level 0.5\n{flat_supply}start_hour 22\n"
@@ -467,6 +469,7 @@ test "a plan of one load" with scenarios {
 
     The tank lasts if you order 1 load.
     The truck is taken to come only on the hour, from 00:00 through 23:00.
+    The plan adds no margin: with a late truck or more demand, the tank can run dry.
 
     """
   input = "{cube_size}start_level 0.2\n{flat_supply}demand 400 900\n"
@@ -745,6 +748,7 @@ test "a plan allows for a leak" with scenarios {
 
     The tank lasts if you order 1 load.
     The truck is taken to come only on the hour, from 00:00 through 23:00.
+    The plan adds no margin: with a late truck or more demand, the tank can run dry.
 
     """
   input = "{trough}start_level 0.5\nstart_hour 8\nhaul 1 08:30 200\n"
@@ -782,6 +786,7 @@ test "a plan says that its truck's hours run overnight" with scenarios {
 
     The tank lasts if you order 1 load.
     The truck is taken to come only on the hour, from 08:00 through 05:00 the next day.
+    The plan adds no margin: with a late truck or more demand, the tank can run dry.
 
     """
   input = "{slow_cube}start_level 1\nstart_hour 17\ndemand 600 600 600\n"

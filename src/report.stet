@@ -112,10 +112,13 @@ pub fn verdict(site: Site, spells: [Spell], truck_plan: Plan? = none) -> Text {
   "The tank doesn't last: it first runs dry on {when}.\n{notes}"
 }
 
+const no_margin =
+  "The plan adds no margin: with a late truck or more demand, the tank can run dry.\n"
+
 fn plan_notes(site: Site, made: Plan) -> Text {
   match made.advice {
     :order([]) => ""
-    :order(_) => truck_hours(made.hours)
+    :order(_) => truck_hours(made.hours) + no_margin
     :hopeless(time) => even_topped_up(site, time) + truck_hours(made.hours)
   }
 }

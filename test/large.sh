@@ -39,7 +39,8 @@ awk '/^Planned/ { for (i = 0; i < $5; i++) print "haul", $3, substr($4, 1, 5), 1
   planned.out >> year
 grep -qx "The tank lasts if you order $(grep -c '^haul' year) loads." planned.out
 grep -qx 'The truck is taken to come only on the hour, from 00:00 through 23:00.' planned.out
+tail -n 1 planned.out | grep -q '^The plan adds no margin'
 "$PROGRAM" year > booked.out
 grep -qx 'The tank lasts: all of the demand is met.' booked.out
-grep -Ev '^(Haul  |Planned|The tank lasts|The truck)' planned.out > planned.rest
+grep -Ev '^(Haul  |Planned|The tank lasts|The truck|The plan)' planned.out > planned.rest
 grep -Ev '^(Haul  |Booked|The tank lasts)' booked.out | diff planned.rest -
