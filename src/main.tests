@@ -893,3 +893,16 @@ test "a report gives just the hours of a truck that's needed, and warns of just 
     expect run_command(command, booked) == run_command("-", booked)
   })
 }
+
+test "an option that's given twice is refused, however it's written" with scenarios {
+  (name, first, second, others) = each(
+    ("--truck-hours", "8-11", each("8-11", "14-17"), "--truck 500"),
+    ("--truck", "500", each("500", "700"), "--every 1h"),
+    ("--every", each("10m", "1h", "0s"), "1h", "--truck 500"),
+  )
+  command = "{name}{each(" ", "=")}{first} - {others} {name}{each(" ", "=")}{second}"
+  with_tool(() => {
+    expect run_command(command, "{slow_cube}start_level 1\nstart_hour 10\ndemand 600 600 600\n")
+      == refusal("{name} is given twice (see --help)")
+  })
+}
