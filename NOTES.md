@@ -30,6 +30,7 @@
     for what the rules below ask of every report.
 13. A report that plans loads, or says that none would do, gives just the truck's hours that it used.
     One that plans loads ends with a warning that the plan adds no margin.
+14. No option that I give is silently dropped.
 
 ## Other rules that a user would notice
 - A dry spell is a time when the tank is empty and the demand is more than the refill. An overflow

@@ -25,7 +25,8 @@ Part of the first report:
     The tank doesn't last: it first runs dry on day 2 18:50:20.
 
 It exits with 0 after a report, whether or not the tank lasts, 1 if the volume balance fails, 2 for
-bad input, and 3 if the report couldn't be written.
+bad input, and 3 if the report couldn't be written. An option that's given twice is bad input, even
+with the same value, so `--truck-hours` can't give two shifts.
 
 ## The file
 Name a file like this one, or `-` for standard input. Lengths are in meters, and levels are measured

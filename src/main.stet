@@ -45,6 +45,8 @@ import ./site
 // 8-5 is 08:00 through 05:00 the next day.
 //
 // A plan leaves no margin: with a late truck or a little more demand, the tank can run dry.
+//
+// Each option may be given only once.
 data Options {
   file: cli.FileOrDash,
   interval: Interval = 1h,   // the time between readings, such as 15m
@@ -169,7 +171,13 @@ fn simulate_file(options: Options) {
 }
 
 fn main() -> u8 {
-  options = cli.read<Options>("watertank") catch e { return cli.report(e) }
+  options = cli.read<Options>("watertank", reject_repeats: true) catch e {
+    if e.reason != :repeated { return cli.report(e) }
+
+    // This is worded like a setting that's repeated in the file.
+    return cli.report(cli.invalid("watertank", "{e.name} is given twice"))
+  }
+
   simulate_file(options) catch failure {
     return io.report(failure.exit.code, "watertank: {system.unquoted_line(failure.message)}")
   }
