@@ -1,4 +1,4 @@
-import ./samples { cube, sloping_supply }
+import ./samples { cube, sloping_supply, steady_supply }
 
 fn lines_for(site: Site, interval_seconds: Int) -> List<Text> {
   var lines = List<Text>()
@@ -23,4 +23,20 @@ test "the columns line up for large numbers and long runs" {
     + "refill 0 0\ndemand 987654321{" 0".repeat(240)}"
   rows = lines_for(site.parse(text), 86_400)
   expect rows[1..].all(row => row.find('|') == rows[0].size + 1)
+}
+
+// What follows the gauge in each reading, a minute apart, of a cube with a steady supply.
+fn labels_for(lines: Str) -> List<Text> {
+  rows = lines_for(cube("{steady_supply}{lines}"), 60)
+  rows[1..].map(row => Text((row.cut_last('|').1 else panic("a reading has a gauge")).trim()))
+}
+
+test "a reading has the label of a spell that starts just then, but not a moment later" {
+  loaded = "start_level 0\nhaul 1 00:10 1000\ndemand"
+  expect labels_for("{loaded} 660 540")[109..112] == ["", "overflowing", "overflowing"]
+  expect labels_for("{loaded} 660 540.000000000001")[109..112] == ["", "", "overflowing"]
+
+  reloaded = "start_level 0\nhaul 1 00:10 1000\nhaul 1 00:20 1000\ndemand"
+  expect labels_for("{reloaded} 3600")[39..42] == ["", "dry", "dry"]
+  expect labels_for("{reloaded} 3599.999999999999")[39..42] == ["", "", "dry"]
 }

@@ -906,3 +906,46 @@ test "an option that's given twice is refused, however it's written" with scenar
       == refusal("{name} is given twice (see --help)")
   })
 }
+
+test "a reading at the very start of an overflow says so" with scenarios {
+  expected = """
+    Time            Level m  Stored L  Refill L/h  Demand L/h
+    day 1 00:00:00    0.000       0.0       100.0       160.0  |                    | dry
+    day 1 00:10:00    1.000    1000.0       100.0       160.0  |####################|
+    day 1 00:20:00    0.990     990.0       100.0       160.0  |####################|
+    day 1 00:30:00    0.980     980.0       100.0       160.0  |####################|
+    day 1 00:40:00    0.970     970.0       100.0       160.0  |################### |
+    day 1 00:50:00    0.960     960.0       100.0       160.0  |################### |
+    day 1 01:00:00    0.950     950.0       100.0        40.0  |################### |
+    day 1 01:10:00    0.960     960.0       100.0        40.0  |################### |
+    day 1 01:20:00    0.970     970.0       100.0        40.0  |################### |
+    day 1 01:30:00    0.980     980.0       100.0        40.0  |####################|
+    day 1 01:40:00    0.990     990.0       100.0        40.0  |####################|
+    day 1 01:50:00    1.000    1000.0       100.0        40.0  |####################| overflowing
+    day 1 02:00:00    1.000    1000.0       100.0        40.0  |####################| overflowing
+
+    Haul    Arrives         Loads  Liters  Unloaded
+    Booked  day 1 00:10:00      1  1000.0    1000.0
+
+    Event      Starts          Ends              Lasts  Liters
+    Dry spell  day 1 00:00:00  day 1 00:10:00  0:10:00    10.0  undelivered
+    Overflow   day 1 01:50:00  day 1 02:00:00  0:10:00    10.0  spilled, and still going when the run ends
+
+    Totals               Liters
+    Stored at the start     0.0
+    Flowed in             200.0
+    Hauled in            1000.0
+    Delivered             190.0
+    Spilled                10.0
+    Stored at the end    1000.0
+    Undelivered            10.0
+    The volume balance holds: it's off by 0.000000 L, and 0.001001 L is allowed.
+
+    The tank doesn't last: it first runs dry on day 1 00:00:00.
+
+    """
+  input = "{slow_cube}start_level 0\ndemand 160 40\nhaul 1 00:10 1000\n"
+  with_tool(() => {
+    expect run_command("- --every 10m", input) == CommandResult { stdout: expected }
+  })
+}
