@@ -1,3 +1,4 @@
+import random
 import ./samples { cube, sloping_supply, steady_supply }
 
 fn lines_for(site: Site, interval_seconds: Int) -> List<Text> {
@@ -39,4 +40,65 @@ test "a reading has the label of a spell that starts just then, but not a moment
   reloaded = "start_level 0\nhaul 1 00:10 1000\nhaul 1 00:20 1000\ndemand"
   expect labels_for("{reloaded} 3600")[39..42] == ["", "dry", "dry"]
   expect labels_for("{reloaded} 3599.999999999999")[39..42] == ["", "", "dry"]
+}
+
+// The cube with its steady supply. Volumes are in milliliters, and rates in milliliters a minute.
+type Case { stored: Int, leak: Int, demand: List<Int>, hauls: List<Load> }
+type Load { minute: Int, volume: Int }
+
+const capacity = 1_000_000
+const inflow = 10_000
+
+// Three hours near the floor or the rim, of which the first drains the tank and has a haul. The net
+// flows and the loads are small multiples of one amount, so spells often start just at a reading.
+fn random_case(seed: u32) -> Case {
+  var rng = random.new(seed)
+  unit = rng.between(1, 2000)
+  leak = unit * rng.below(2)
+  drains = [rng.between(1, 2), rng.between(-2, 2), rng.between(-2, 2)]
+  Case {
+    stored: [0, 40 * unit, capacity - 40 * unit, capacity][rng.below(4)],
+    leak,
+    demand: drains.map(units => inflow - leak + units * unit),
+    hauls: List.filled_by(rng.between(1, 3), at => {
+      Load { minute: rng.below(60 * (at + 1)), volume: [10 * unit, capacity][rng.below(2)] }
+    }),
+  }
+}
+
+fn liters(milliliters: Int) -> Real { real.whole(milliliters).div_int(1000) }
+
+fn Case.lines(self) -> Text {
+  var lines = "start_level {liters(@stored).div_int(1000)}\nleak {liters(60 * @leak)}\n"
+  for rate in @demand { lines.add("demand {liters(60 * rate)}\n") }
+  for Load { minute, volume } in @hauls {
+    lines.add("haul 1 0{minute / 60}:{(minute % 60).zero_pad(2)} {liters(volume)}\n")
+  }
+
+  lines
+}
+
+// Steps through the minutes in whole numbers, so nothing is rounded.
+fn Case.true_labels(self) -> List<Text> {
+  var labels = List<Text>(), volume = @stored, label_at_end = ""
+  for minute in 0..60 * @demand.size {
+    for haul in @hauls {
+      if haul.minute == minute { volume = min(volume + haul.volume, capacity) }
+    }
+
+    demand = @demand[minute / 60]
+    unbounded = volume + inflow - demand - @leak
+    bounded = unbounded.clamp(0, capacity)
+    is_dry = unbounded < 0 and demand > inflow
+    label_at_end = if is_dry { "dry" } else if unbounded > capacity { "overflowing" } else { "" }
+    labels.push(if volume == bounded { label_at_end } else { "" })
+    volume = bounded
+  }
+
+  labels + [label_at_end]
+}
+
+test "a spell's label is there from its start, and at its end only if the run ends" (seed: u32) {
+  case = random_case(seed)
+  expect labels_for(case.lines()) == case.true_labels()
 }
