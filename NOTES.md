@@ -31,6 +31,8 @@
 13. A report that plans loads, or says that none would do, gives just the truck's hours that it used.
     One that plans loads ends with a warning that the plan adds no margin.
 14. No option that I give is silently dropped.
+15. A reading has a spell's label from the very moment that the spell starts. It doesn't at the
+    moment that the spell ends, unless the run ends there too.
 
 ## Other rules that a user would notice
 - A dry spell is a time when the tank is empty and the demand is more than the refill. An overflow
@@ -61,3 +63,5 @@
   CR, is refused, since it would hide what an editor shows as the next line.
 - `--every` is a whole number of seconds. There's always a reading at the start and at the end. One
   that falls on a change in demand shows the new demand.
+- A reading's label goes by a spell's true times, and not its rounded ones. So a spell that starts
+  0.3 seconds after a reading is listed at that reading's time, but doesn't label it.

@@ -24,6 +24,9 @@ Part of the first report:
 
     The tank doesn't last: it first runs dry on day 2 18:50:20.
 
+A reading says `dry` or `overflowing` from the very moment that a spell starts. It doesn't at the
+moment that the spell ends, unless the run ends there too.
+
 It exits with 0 after a report, whether or not the tank lasts, 1 if the volume balance fails, 2 for
 bad input, and 3 if the report couldn't be written. An option that's given twice is bad input, even
 with the same value, so `--truck-hours` can't give two shifts.

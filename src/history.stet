@@ -4,6 +4,7 @@ import ./display
 import ./real { Real }
 import ./simulation { Run }
 import ./site { Site }
+import ./tank { Tank }
 
 const gauge_width = 20
 const headings = ["Level m", "Stored L", "Refill L/h", "Demand L/h"]
@@ -14,20 +15,25 @@ pub fn write_table<E>(site: Site, run: Run, interval_seconds: Int, write: fn(Str
   require interval_seconds > 0
 
   end = site.demand.size * display.seconds_per_hour
+  tank = Tank(site)
   layout = Layout(site, end)
   write("{layout.line("Time", headings.map(heading => Text(heading)))}\n")
-  for seconds in 0..end by interval_seconds { write(reading(site, run, layout, seconds)) }
-  write(reading(site, run, layout, end))
+  for seconds in 0..end by interval_seconds { write(reading(site, tank, run, layout, seconds)) }
+  write(reading(site, tank, run, layout, end))
 }
 
-fn reading(site: Site, run: Run, layout: Layout, seconds: Int) -> Text {
+fn reading(site: Site, tank: Tank, run: Run, layout: Layout, seconds: Int) -> Text {
   hours = real.whole(seconds).div_int(display.seconds_per_hour)
   simulation.TimedLeg { start, leg, .. } = run.leg_at(hours)
   volume = leg.volume_after(hours.sub(start))
   level = site.level_at(volume)
   numbers = cells(level, volume, site.refill_at(level), leg.demand)
-  state = if leg.state == :normal { "" } else { " {leg.state.name}" }
-  "{layout.line(display.clock(site, seconds), numbers)}  {gauge(level, site.height)}{state}\n"
+
+  // If no spell is under way, one may be starting just now, unless this is the run's end.
+  may_start = leg.state == :normal and seconds < site.demand.size * display.seconds_per_hour
+  state = if may_start { tank.state_at(volume, leg.demand) } else { leg.state }
+  label = if state == :normal { "" } else { " {state.name}" }
+  "{layout.line(display.clock(site, seconds), numbers)}  {gauge(level, site.height)}{label}\n"
 }
 
 fn cells(level: Real, volume: Real, refill: Real, demand: Real) -> List<Text> {

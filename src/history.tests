@@ -42,6 +42,13 @@ test "a reading has the label of a spell that starts just then, but not a moment
   expect labels_for("{reloaded} 3599.999999999999")[39..42] == ["", "", "dry"]
 }
 
+test "a dry spell's first reading has its label, though rounding leaves a speck in the tank" {
+  // The last 0.204 1/6 liters go at 1.05 liters an hour, which takes 700 seconds.
+  hauls = "haul 1 00:14 0.385\nhaul 1 00:28 0.0875\n"
+  rows = lines_for(cube("{steady_supply}start_level 0\n{hauls}demand 600.35 600 601.05"), 7900)
+  expect rows[2].starts_with("day 1 02:11:40") and rows[2].ends_with("| dry\n")
+}
+
 // The cube with its steady supply. Volumes are in milliliters, and rates in milliliters a minute.
 type Case { stored: Int, leak: Int, demand: List<Int>, hauls: List<Load> }
 type Load { minute: Int, volume: Int }

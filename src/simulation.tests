@@ -98,7 +98,7 @@ test "hauls unload by time, and then in the order given, as far as they fit" {
   expect run.arrivals().map(arrival => "{arrival.unloaded}") == ["600", "200", "0", "30"]
 }
 
-// The state that a reading would show at this minute.
+// The state of the leg that this minute falls in.
 fn state_at(minute: Int, lines: Str) -> State {
   simulate(cube("{steady_supply}{lines}")).leg_at(real.whole(minute).div_int(60)).leg.state
 }

@@ -207,6 +207,16 @@ pub fn Tank.next_leg(self, volume: Real, demand: Real, hours_left: Real) -> Leg 
   Leg { ..still, hours: between(hours, real.zero, hours_left), end_volume: target.volume, decay }
 }
 
+// The state from now on, for a tank that holds `volume`. A leg's end may be rounded to a hair after
+// the tank reaches the floor or the rim, so one that's within the slack of either is there already.
+pub fn Tank.state_at(self, volume: Real, demand: Real) -> State {
+  empty = @points[0]
+  full = @points[@points.size - 1]
+  if not @slack.is_below(volume) and empty.refill.is_below(demand) { return :dry }
+  is_full = not volume.add(@slack).is_below(full.volume)
+  if is_full and demand.add(@leak).is_below(full.refill) { :overflowing } else { :normal }
+}
+
 // The surplus at the leg's start, which is negative if the demand and the leak outrun the refill.
 pub fn Leg.net(self) -> Real { @start_refill.sub(@demand).sub(@leak) }
 
