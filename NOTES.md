@@ -1,12 +1,7 @@
 # Notes
 
 ## Open questions about the spec
-- **Does an empty tank still leak at the full rate?** The ticket calls the leak steady, but an empty
-  tank can only keep that up by holding less than nothing, or by taking the refill from the campers.
-  Rules 2 and 3 forbid both, so the campers come first, and only what they leave of the refill leaks
-  away. With a refill of 100, a demand of 80 and `leak 40`, an empty tank stays empty, leaks 20
-  liters an hour and has no dry spell. If the crack really takes its water first, that's too
-  hopeful, and rule 3 would have to change.
+None.
 
 ## Rules that must always hold
 1. I'm told of every dry spell and overflow, and its start and end are right to within one second,

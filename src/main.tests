@@ -949,3 +949,35 @@ test "a reading at the very start of an overflow says so" with scenarios {
     expect run_command("- --every 10m", input) == CommandResult { stdout: expected }
   })
 }
+
+test "a tank that the leak keeps empty lasts, and its report says nothing of a truck"
+    with scenarios {
+  expected = """
+    Time            Level m  Stored L  Refill L/h  Demand L/h
+    day 1 00:00:00    0.020      20.0       100.0       100.0  |                    |
+    day 1 01:00:00    0.000       0.0       100.0       100.0  |                    |
+    day 1 02:00:00    0.000       0.0       100.0       100.0  |                    |
+    day 1 03:00:00    0.000       0.0       100.0       100.0  |                    |
+    day 1 04:00:00    0.000       0.0       100.0       100.0  |                    |
+
+    No dry spells or overflows.
+
+    Totals               Liters
+    Stored at the start    20.0
+    Flowed in             400.0
+    Delivered             400.0
+    Spilled                 0.0
+    Leaked                 20.0
+    Stored at the end       0.0
+    Undelivered             0.0
+    The volume balance holds: it's off by 0.000000 L, and 0.001001 L is allowed.
+
+    The tank lasts: all of the demand is met.
+
+    """
+  input = "{slow_cube}start_level 0.02\nleak 40\ndemand 100 100 100 100\n"
+  with_tool(() => {
+    expect run_command("- --truck 100 --truck-hours 22-5", input)
+      == CommandResult { stdout: expected }
+  })
+}
