@@ -186,10 +186,13 @@ spell or an overflow.
 - **A plan** has only whole loads of the truck's size, on hours of the run when it can come. The
   report is of your site with nothing added but a plan's loads, so "The tank lasts if you order" is
   said only of a run that has them and leaves nothing undelivered.
+- **A plan carries the truck's hours** that it was made for, and the report is given that plan.
+  That the report then shows those hours is only tested.
 - **The search for how many loads to bring** stops at a number whose trial lasts, where that's 0 or
   a trial of one fewer runs dry. Otherwise it gives up. That the trials are right, and that the plan
   uses their answers, is only tested.
-- **The report** ends with tables made from those spells and totals, and then that verdict.
+- **The report** ends with tables made from those spells and totals, and then that verdict, which
+  includes any lines about the truck.
 - **A site is accepted** only if it has some demand, starts no higher than the rim, and has a table
   that never gives less flow for more head. At every level from the floor up to the rim or the
   supply's surface, whichever is lower, the head is on one of its rows or between two.
@@ -218,11 +221,13 @@ program.
 - **That a good file gives a report:** that it's accepted, and that its run ends, doesn't panic and
   passes the balance.
 - **Reading** the file's lines and numbers, and pointing out their mistakes. Also reading the
-  options, and that hauls at the same time keep the file's order.
+  options, refusing a repeated one, and that hauls at the same time keep the file's order.
 - **The history's readings, and writing the report as text:** that each spell and haul gets its
   line, that every time is shown to the nearest second, and that the numbers are the right ones,
   including the verdict's time and its number of loads. Also that the `Leaked` row is there just
-  when there's a leak.
+  when there's a leak, and that the truck's hours and the warning of no margin are there just when
+  they should be.
+- **A reading's label,** which is compared with a model that rounds nothing, for a steady refill.
 
 Time and memory grow with the run's length times the rows of the refill table. A weekend with 20,000
 rows took 2 seconds. A year took under a second with 3 rows, 6 seconds with 300, and 51 seconds and

@@ -108,6 +108,8 @@ test "bad input is explained" with scenarios {
     expect run_command("--help").stdout.contains("leak RATE")
     expect run_command("--help").stdout.contains("haul DAY HH:MM LITERS")
     expect run_command("--help").stdout.contains("A plan leaves no margin")
+    expect run_command("--help").stdout.contains("Office hours are 8-17")
+    expect run_command("--help").stdout.contains("Each option may be given only once")
   })
 }
 
