@@ -302,7 +302,9 @@ spec fn is_flow(liters: Int, rate: Int, hours: Real) -> Bool {
   (liters * real.one.value() - rate * hours.value()).abs() < real.one.value()
 }
 
-// Rules 3, 4 and 11 of NOTES.md, by the tank's volume and the file alone, whatever the leg's state.
+// Campers get all that they want unless the tank is empty, and then they get the refill before the
+// leak does. Only a full tank spills, and just what's left after both. This goes by the tank's
+// volume and the file alone, whatever the leg's state.
 pub proof fn amounts_follow_the_table(
   leg: Leg,
   capacity: Int,
