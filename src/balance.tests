@@ -1,9 +1,9 @@
 import ./real { whole }
-import ./samples { cube, haul, sloping_supply, steady_supply }
+import ./samples { cube, haul, sloping_1000_to_500, steady_600 }
 import ./simulation { simulate }
 
 test "the totals of a run with a dry spell and an overflow" {
-  site = cube("{steady_supply}start_level 0.5\ndemand 1600 700 100 0 500")
+  site = cube("{steady_600}start_level 0.5\ndemand 1600 700 100 0 500")
   ledger = audit(site, simulate(site))
   expect ledger.stored_at_start == whole(500) and ledger.stored == whole(1000)
 
@@ -22,7 +22,7 @@ test "the inflow is measured closely, however quickly the level settles" {
 type Fault = wrong_volume | wrong_time | wrong_curve | wrong_refill | missed_spill
 
 test "a wrong leg is caught where it ends" {
-  site = cube("{sloping_supply}start_level 0\ndemand 0 0 0")
+  site = cube("{sloping_1000_to_500}start_level 0\ndemand 0 0 0")
   var run = simulate(site)
   expect run.legs.map(timed => timed.leg.state) == [:normal, :normal, :overflowing, :overflowing]
 
@@ -46,7 +46,7 @@ test "a wrong leg is caught where it ends" {
 }
 
 test "a drift within the tolerance passes, and one just over it fails" {
-  site = cube("{steady_supply}start_level 0.5\ndemand 400")
+  site = cube("{steady_600}start_level 0.5\ndemand 400")
   var run = simulate(site)
   run.legs[0].leg.end_volume = literal("700.001001")
   expect audit(site, run).drift() == literal("0.001001")
@@ -55,7 +55,7 @@ test "a drift within the tolerance passes, and one just over it fails" {
 }
 
 test "what's unloaded counts as water in, for the balance and its tolerance" {
-  site = cube("{steady_supply}start_level 0.5\ndemand 600").with_hauls([haul(30, "800")])
+  site = cube("{steady_600}start_level 0.5\ndemand 600").with_hauls([haul(30, "800")])
   var run = simulate(site)
   ledger = audit(site, run)
   expect ledger.hauled == whole(500) and ledger.inflow == whole(600) and ledger.spilled.is_zero()
@@ -75,12 +75,12 @@ fn water_out(lines: Str) -> Text {
 }
 
 test "a tank with water in it leaks at the whole rate, even while it overflows" {
-  expect water_out("{steady_supply}leak 40\nstart_level 0.5\ndemand 700 600") == "1300 0 80 0 320"
-  expect water_out("{steady_supply}leak 40\nstart_level 1\ndemand 100") == "100 460 40 0 1000"
+  expect water_out("{steady_600}leak 40\nstart_level 0.5\ndemand 700 600") == "1300 0 80 0 320"
+  expect water_out("{steady_600}leak 40\nstart_level 1\ndemand 100") == "100 460 40 0 1000"
 }
 
 test "an empty tank leaks only what the campers leave of the refill" {
-  start = "{steady_supply}leak 40\nstart_level 0\ndemand"
+  start = "{steady_600}leak 40\nstart_level 0\ndemand"
   expect water_out("{start} 700") == "600 0 0 100 0"
   expect water_out("{start} 600") == "600 0 0 0 0"
   expect water_out("{start} 590") == "590 0 10 0 0"
@@ -95,7 +95,7 @@ test "a tank with no refill leaks what it held or was brought, and no more" {
 }
 
 test "a leak counts as water out, and doesn't widen the tolerance" {
-  site = cube("{steady_supply}leak 300\nstart_level 0.5\ndemand 400")
+  site = cube("{steady_600}leak 300\nstart_level 0.5\ndemand 400")
   var run = simulate(site)
   ledger = audit(site, run)
   expect ledger.drift().to_fixed(12) == "0.000000000000"

@@ -1,4 +1,4 @@
-import ./samples { cube, steady_supply }
+import ./samples { cube, steady_600 }
 
 // Reads "26:05:05" as a number of seconds.
 fn seconds_in(text: Str) -> Int {
@@ -9,7 +9,7 @@ fn seconds_in(text: Str) -> Int {
 }
 
 test "a time reads back as the same second" (start_hour: site.HourOfDay, seconds: u32) {
-  campground = cube("{steady_supply}start_level 0\ndemand 0\nstart_hour {start_hour}")
+  campground = cube("{steady_600}start_level 0\ndemand 0\nstart_hour {start_hour}")
   ["day", day, time] = clock(campground, seconds).words().list() else panic("it has three words")
   days = (day.to_int() else panic("the day is a number")) - 1
   expect time.size == 8 and seconds_in(time) < 86_400

@@ -1,5 +1,5 @@
 import random
-import ./samples { cube, sloping_supply, steady_supply }
+import ./samples { cube, sloping_1000_to_500, steady_600 }
 
 fn lines_for(site: Site, interval_seconds: Int) -> List<Text> {
   var lines = List<Text>()
@@ -9,7 +9,7 @@ fn lines_for(site: Site, interval_seconds: Int) -> List<Text> {
 
 test "readings follow the curve, and the last is at the end whatever the interval" {
   // The volume is 2000 (1 - e^(-t / 2)) until the tank is full.
-  expect lines_for(cube("{sloping_supply}start_level 0\ndemand 0 0"), 2700).join("") == """
+  expect lines_for(cube("{sloping_1000_to_500}start_level 0\ndemand 0 0"), 2700).join("") == """
     Time            Level m  Stored L  Refill L/h  Demand L/h
     day 1 00:00:00    0.000       0.0      1000.0         0.0  |                    |
     day 1 00:45:00    0.625     625.4       687.3         0.0  |#############       |
@@ -28,7 +28,7 @@ test "the columns line up for large numbers and long runs" {
 
 // What follows the gauge in each reading, a minute apart, of a cube with a steady supply.
 fn labels_for(lines: Str) -> List<Text> {
-  rows = lines_for(cube("{steady_supply}{lines}"), 60)
+  rows = lines_for(cube("{steady_600}{lines}"), 60)
   rows[1..].map(row => Text((row.cut_last('|').1 else panic("a reading has a gauge")).trim()))
 }
 
@@ -45,11 +45,11 @@ test "a reading has the label of a spell that starts just then, but not a moment
 test "a dry spell's first reading has its label, though rounding leaves a speck in the tank" {
   // The last 0.204 1/6 liters go at 1.05 liters an hour, which takes 700 seconds.
   hauls = "haul 1 00:14 0.385\nhaul 1 00:28 0.0875\n"
-  rows = lines_for(cube("{steady_supply}start_level 0\n{hauls}demand 600.35 600 601.05"), 7900)
+  rows = lines_for(cube("{steady_600}start_level 0\n{hauls}demand 600.35 600 601.05"), 7900)
   expect rows[2].starts_with("day 1 02:11:40") and rows[2].ends_with("| dry\n")
 }
 
-// The cube with its steady supply. Volumes are in milliliters, and rates in milliliters a minute.
+// The cube with `steady_600`. Volumes are in milliliters, and rates in milliliters a minute.
 type Case { stored: Int, leak: Int, demand: List<Int>, hauls: List<Load> }
 type Load { minute: Int, volume: Int }
 

@@ -1,16 +1,18 @@
 // These tests run the real main on a simulated machine.
 import server/scenarios { CommandResult, run_command, start_command }
 import ./real
-import ./samples { cube_size, steady_supply }
+import ./samples {
+  cube_size, sloping_300_to_100, steady_100, steady_300, steady_600, trough_size, weekend_tank,
+}
 
-const busy = "{cube_size}{steady_supply}start_level 0.5\nstart_hour 23\ndemand 1600 700 100 0 500\n"
+const busy = "{cube_size}{steady_600}start_level 0.5\nstart_hour 23\ndemand 1600 700 100 0 500\n"
 
 fn with_tool(scene: fn()) {
   scenarios.run(main, autostart: false, files: [("busy", busy)], scene)
 }
 
 fn output_for(lines: Str) -> Text {
-  run_command("-", input: "{cube_size}{steady_supply}{lines}").stdout
+  run_command("-", input: "{cube_size}{steady_600}{lines}").stdout
 }
 
 test "a whole report" with scenarios {
@@ -188,12 +190,9 @@ test "a row at exactly the lowest head is enough" with scenarios {
 
     """
   with_tool(() => {
-    expect run_low_cube("supply_level 1.5\nrefill 0.5 100\nrefill 1.5 300\n{four_hours}")
-      == CommandResult { stdout: expected }
+    expect run_low_cube("{sloping_300_to_100}{four_hours}") == CommandResult { stdout: expected }
   })
 }
-
-const flat_supply = "supply_level 1.5\nrefill 0.5 300\nrefill 1.5 300\n"
 
 test "hours that match the demand leave the report as it is" with scenarios {
   expected = """
@@ -219,16 +218,16 @@ test "hours that match the demand leave the report as it is" with scenarios {
 
     """
   with_tool(() => {
-    expect run_low_cube("{flat_supply}demand 100 100\n{each("hours 3\n", "")}demand 1600\n")
+    expect run_low_cube("{steady_300}demand 100 100\n{each("hours 3\n", "")}demand 1600\n")
       == CommandResult { stdout: expected }
   })
 }
 
 test "demand that's shifted or cut short gives no report" with scenarios {
   with_tool(() => {
-    expect run_low_cube("{flat_supply}hours 12\ndemand 0 0 0 0 0 100 100 1 600 100 0 0 0\n")
+    expect run_low_cube("{steady_300}hours 12\ndemand 0 0 0 0 0 100 100 1 600 100 0 0 0\n")
       == refusal("-: hours is 12, but demand has 13 numbers")
-    expect run_low_cube("{flat_supply}hours 48\n{four_hours}")
+    expect run_low_cube("{steady_300}hours 48\n{four_hours}")
       == refusal("-: hours is 48, but demand has 4 numbers")
   })
 }
@@ -271,7 +270,7 @@ test "a booked load ends a dry spell" with scenarios {
     The tank doesn't last: it first runs dry on day 1 23:54:42.
 
     """
-  input = "{cube_size}start_level 0.1\nsupply_level 1.5\nrefill 0.5 100\nrefill 1.5 300\n"
+  input = "{cube_size}start_level 0.1\n{sloping_300_to_100}"
     + "start_hour 23\nhaul 2 00:30 600\ndemand 400 400 400\n"
   with_tool(() => {
     expect run_command("- --every 30m", input) == CommandResult { stdout: expected }
@@ -307,7 +306,7 @@ test "what doesn't fit stays on the truck" with scenarios {
     The tank lasts: all of the demand is met.
 
     """
-  input = "{cube_size}start_level 0.2\n{flat_supply}"
+  input = "{cube_size}start_level 0.2\n{steady_300}"
     + "haul 1 01:15 500\nhaul 1 00:00 600\nhaul 1 00:00 400\ndemand 100 100 700\n"
   with_tool(() => {
     expect run_command("-", input) == CommandResult { stdout: expected }
@@ -343,7 +342,7 @@ test "a load that comes just as the tank empties is in time" with scenarios {
     The tank lasts: all of the demand is met.
 
     """
-  input = "{cube_size}start_level 0.4\n{flat_supply}haul 1 00:40 200\ndemand 900 300\n"
+  input = "{cube_size}start_level 0.4\n{steady_300}haul 1 00:40 200\ndemand 900 300\n"
   with_tool(() => {
     expect run_command("- --every 20m", input) == CommandResult { stdout: expected }
   })
@@ -351,7 +350,7 @@ test "a load that comes just as the tank empties is in time" with scenarios {
 
 test "a haul at the run's end gives no report" with scenarios {
   input =
-    "{cube_size}start_level 0.4\n{flat_supply}start_hour 22\ndemand 900 300\nhaul 2 00:00 200\n"
+    "{cube_size}start_level 0.4\n{steady_300}start_hour 22\ndemand 900 300\nhaul 2 00:00 200\n"
   with_tool(() => {
     expect run_command("-", input) == refusal(
       "-, line 10: a haul must be at or after the run's start, day 1 22:00:00, and before its end, "
@@ -392,8 +391,7 @@ test "a plan for the weekend" with scenarios {
     The plan adds no margin: with a late truck or more demand, the tank can run dry.
 
     """
-  input = "diameter 2\nheight 1.8\nstart_level 1.5\nsupply_level 3\nstart_hour 12\n"
-    + "refill 1 290\nrefill 2 410\nrefill 3 500\nhours 54\n"
+  input = "{weekend_tank}hours 54\n"
     + "demand 100 100 150 250 400 600 800 900 700 500 250 100\n"
     + "demand 40 20 20 20 40 150 600 1300 1600 1200 700 500\n"
     + "demand 600 500 400 450 700 1200 1600 1500 1100 700 350 120\n"
@@ -439,7 +437,7 @@ test "planned loads go on top of those booked" with scenarios {
     The plan adds no margin: with a late truck or more demand, the tank can run dry.
 
     """
-  input = "{cube_size}start_level 0.5\n{flat_supply}start_hour 22\n"
+  input = "{cube_size}start_level 0.5\n{steady_300}start_hour 22\n"
     + "haul 2 02:30 400\nhaul 2 01:00 100\ndemand 600 700 300 700 900 500\n"
   with_tool(() => {
     expect run_command("- --truck 250 --truck-hours 23-1", input)
@@ -474,7 +472,7 @@ test "a plan of one load" with scenarios {
     The plan adds no margin: with a late truck or more demand, the tank can run dry.
 
     """
-  input = "{cube_size}start_level 0.2\n{flat_supply}demand 400 900\n"
+  input = "{cube_size}start_level 0.2\n{steady_300}demand 400 900\n"
   with_tool(() => {
     expect run_command("- --truck 500", input) == CommandResult { stdout: expected }
   })
@@ -506,7 +504,7 @@ test "a tank that no plan can save" with scenarios {
     The truck is taken to come only on the hour, from 08:00 through 17:00.
 
     """
-  input = "{cube_size}start_level 0.5\n{flat_supply}start_hour 16\ndemand 600 700 700 700\n"
+  input = "{cube_size}start_level 0.5\n{steady_300}start_hour 16\ndemand 600 700 700 700\n"
   with_tool(() => {
     expect run_command("- --truck 3000 --truck-hours 8-17", input)
       == CommandResult { stdout: expected }
@@ -514,7 +512,7 @@ test "a tank that no plan can save" with scenarios {
 }
 
 test "a truck that isn't needed changes nothing, and a useless one adds two lines" with scenarios {
-  start = "{cube_size}{steady_supply}start_level 0.5\n{each("", "haul 1 00:10 50\n")}demand"
+  start = "{cube_size}{steady_600}start_level 0.5\n{each("", "haul 1 00:10 50\n")}demand"
   with_tool(() => {
     expect run_command("- --truck 5", "{start} 1100") == run_command("-", "{start} 1100")
     expect run_command("- --truck 5", "{start} 1400 2600").stdout
@@ -546,9 +544,6 @@ test "the truck's hours are two, from 0 to 23" with scenarios {
   })
 }
 
-// Six lines for a tank of 2,000 liters, whose refill is 100 liters an hour at any level.
-const trough = "length 2\nwidth 1\nheight 1\nsupply_level 2\nrefill 0 100\nrefill 2 100\n"
-
 test "a leak lowers the level, and has a row in the totals" with scenarios {
   expected = """
     Time            Level m  Stored L  Refill L/h  Demand L/h
@@ -572,7 +567,7 @@ test "a leak lowers the level, and has a row in the totals" with scenarios {
     The tank lasts: all of the demand is met.
 
     """
-  input = "{trough}start_level 0.8\nleak 60\ndemand 340 140 0\n"
+  input = "{trough_size}{steady_100}start_level 0.8\nleak 60\ndemand 340 140 0\n"
   with_tool(() => {
     expect run_command("-", input) == CommandResult { stdout: expected }
   })
@@ -602,8 +597,7 @@ test "a leak under a refill that slows as the level rises" with scenarios {
     The tank lasts: all of the demand is met.
 
     """
-  input = "leak 40  # the crack\ndiameter 2\nheight 1.8\nstart_level 1.5\nsupply_level 3\n"
-    + "start_hour 12\nrefill 1 290\nrefill 2 410\nrefill 3 500\nhours 24\n"
+  input = "leak 40  # the crack\n{weekend_tank}hours 24\n"
     + "demand 100 100 150 250 400 600 800 900 700 500 250 100\n"
     + "demand 40 20 20 20 40 150 600 1300 1600 1200 700 500\n"
   with_tool(() => {
@@ -670,7 +664,7 @@ test "a leak of 0 has no row, and a tiny one isn't shown as nothing" with scenar
 
     """
   row = "Leaked                 <0.1\n"
-  input = "{trough}start_level 0.8\ndemand 300 200\n"
+  input = "{trough_size}{steady_100}start_level 0.8\ndemand 300 200\n"
   with_tool(() => {
     expect run_command("-", input + each("", "leak 0\n")) == CommandResult { stdout: expected }
     expect run_command("-", "{input}leak 0.01\n")
@@ -679,7 +673,7 @@ test "a leak of 0 has no row, and a tiny one isn't shown as nothing" with scenar
 }
 
 test "a repeated or negative leak gives no report" with scenarios {
-  start = "{trough}start_level 0.8\n"
+  start = "{trough_size}{steady_100}start_level 0.8\n"
   with_tool(() => {
     expect run_command("-", "{start}leak 40\ndemand 300 200\nleak 40\n")
       == refusal("-, line 10: leak is given twice")
@@ -715,9 +709,11 @@ test "campers get an empty tank's refill before the leak does" with scenarios {
 
     """
   with_tool(() => {
-    expect run_command("-", "{trough}start_level 0.06\nleak 40\ndemand 300 80 20\n")
-      == CommandResult { stdout: expected }
-    expect run_command("-", "{trough}start_level 0\nleak 40\ndemand 300\n").stdout
+    expect run_command(
+      "-",
+      "{trough_size}{steady_100}start_level 0.06\nleak 40\ndemand 300 80 20\n",
+    ) == CommandResult { stdout: expected }
+    expect run_command("-", "{trough_size}{steady_100}start_level 0\nleak 40\ndemand 300\n").stdout
       .contains("\nLeaked                  0.0\n")
   })
 }
@@ -753,15 +749,12 @@ test "a plan allows for a leak" with scenarios {
     The plan adds no margin: with a late truck or more demand, the tank can run dry.
 
     """
-  input = "{trough}start_level 0.5\nstart_hour 8\nhaul 1 08:30 200\n"
+  input = "{trough_size}{steady_100}start_level 0.5\nstart_hour 8\nhaul 1 08:30 200\n"
     + "demand 400 400 400 300\nleak 70\n"
   with_tool(() => {
     expect run_command("- --truck 500", input) == CommandResult { stdout: expected }
   })
 }
-
-// A cube whose refill is 100 liters an hour at any level.
-const slow_cube = "{cube_size}supply_level 2\nrefill 0 100\nrefill 2 100\n"
 
 test "a plan says that its truck's hours run overnight" with scenarios {
   expected = """
@@ -791,7 +784,7 @@ test "a plan says that its truck's hours run overnight" with scenarios {
     The plan adds no margin: with a late truck or more demand, the tank can run dry.
 
     """
-  input = "{slow_cube}start_level 1\nstart_hour 17\ndemand 600 600 600\n"
+  input = "{cube_size}{steady_100}start_level 1\nstart_hour 17\ndemand 600 600 600\n"
   with_tool(() => {
     expect run_command("- --truck 500 --truck-hours 8-5", input)
       == CommandResult { stdout: expected }
@@ -824,7 +817,7 @@ test "a plan says that its truck comes once a day, and that it has no margin" wi
     The plan adds no margin: with a late truck or more demand, the tank can run dry.
 
     """
-  input = "{slow_cube}start_level 0\nstart_hour 9\ndemand 600\n"
+  input = "{cube_size}{steady_100}start_level 0\nstart_hour 9\ndemand 600\n"
   with_tool(() => {
     expect run_command("- --truck 500 --truck-hours 9-9", input)
       == CommandResult { stdout: expected }
@@ -854,7 +847,7 @@ test "a truck that's no use is said to come only on the hour" with scenarios {
     The truck is taken to come only on the hour, from 00:00 through 23:00.
 
     """
-  input = "{slow_cube}start_level 1\ndemand 1600\n"
+  input = "{cube_size}{steady_100}start_level 1\ndemand 1600\n"
   with_tool(() => {
     expect run_command("- --truck 500", input) == CommandResult { stdout: expected }
   })
@@ -875,7 +868,7 @@ test "a report gives just the hours of a truck that's needed, and warns of just 
   has_leak: Bool,
 ) with scenarios {
   command = if hours is some(given) { "- --truck 1 --truck-hours {given}" } else { "- --truck 1" }
-  empty = "{slow_cube}start_level 0\n{if has_leak { "leak 5\n" } else { "" }}"
+  empty = "{cube_size}{steady_100}start_level 0\n{if has_leak { "leak 5\n" } else { "" }}"
   whole_day = "demand{" 110".repeat(24)}"
   with_tool(() => {
     // This tank needs loads at every chance, for a day from the truck's first.
@@ -904,8 +897,10 @@ test "an option that's given twice is refused, however it's written" with scenar
   )
   command = "{name}{each(" ", "=")}{first} - {others} {name}{each(" ", "=")}{second}"
   with_tool(() => {
-    expect run_command(command, "{slow_cube}start_level 1\nstart_hour 10\ndemand 600 600 600\n")
-      == refusal("{name} is given twice (see --help)")
+    expect run_command(
+      command,
+      "{cube_size}{steady_100}start_level 1\nstart_hour 10\ndemand 600 600 600\n",
+    ) == refusal("{name} is given twice (see --help)")
   })
 }
 
@@ -946,7 +941,7 @@ test "a reading at the very start of an overflow says so" with scenarios {
     The tank doesn't last: it first runs dry on day 1 00:00:00.
 
     """
-  input = "{slow_cube}start_level 0\ndemand 160 40\nhaul 1 00:10 1000\n"
+  input = "{cube_size}{steady_100}start_level 0\ndemand 160 40\nhaul 1 00:10 1000\n"
   with_tool(() => {
     expect run_command("- --every 10m", input) == CommandResult { stdout: expected }
   })
@@ -977,7 +972,7 @@ test "a tank that the leak keeps empty lasts, and its report says nothing of a t
     The tank lasts: all of the demand is met.
 
     """
-  input = "{slow_cube}start_level 0.02\nleak 40\ndemand 100 100 100 100\n"
+  input = "{cube_size}{steady_100}start_level 0.02\nleak 40\ndemand 100 100 100 100\n"
   with_tool(() => {
     expect run_command("- --truck 100 --truck-hours 22-5", input)
       == CommandResult { stdout: expected }

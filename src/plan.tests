@@ -1,9 +1,9 @@
 import random
-import ./samples { cube, sloping_supply, steady_supply }
+import ./samples { cube, sloping_1000_to_500, steady_600 }
 
 // Describes a plan by the hours of the run and their loads.
 fn plan_for(lines: Str, liters: LoadSize, hours: Hours = all_day) -> Text {
-  match make(cube("{steady_supply}{lines}"), Truck { liters, hours }).advice {
+  match make(cube("{steady_600}{lines}"), Truck { liters, hours }).advice {
     :order(hauls) => hauls.map(haul => "{haul.minute / 60}: {haul.planned_loads()}").join(", ")
     :hopeless(time) => "dry at {time}"
   }
@@ -26,7 +26,7 @@ test "a plan allows for the booked hauls, and for when they come" {
 }
 
 test "the truck's hours include both ends, and may run past midnight" {
-  campground = cube("{steady_supply}start_level 0\ndemand 0\nstart_hour 20")
+  campground = cube("{steady_600}start_level 0\ndemand 0\nstart_hour 20")
   (first, last, chances) = each((9, 9, "13"), (22, 1, "2 3 4 5"), (18, 20, "0 22 23"))
   truck = Truck { liters: 1, hours: Hours { first, last } }
   hours = List.filled_by(24, hour => hour).filter(hour => truck.can_come(campground, hour))
@@ -75,7 +75,7 @@ type Case { text: Text, truck: Truck, chances: List<Int> }
 // Five hours from midnight. The numbers are round, so that ties are common.
 fn random_case(seed: u32) -> Case {
   var rng = random.new(seed)
-  supply = if rng.below(2) == 0 { steady_supply } else { sloping_supply }
+  supply = if rng.below(2) == 0 { steady_600 } else { sloping_1000_to_500 }
   var text = "{supply}start_level 0.{rng.below(10)}\ndemand"
   for _ in 0..5 { text.add(" {100 * rng.between(3, 16)}") }
   for _ in 0..rng.below(3) {

@@ -1,7 +1,7 @@
-import ./samples { cube, steady_supply }
+import ./samples { cube, steady_600 }
 
 test "the verdict gives the first dry spell, and not an earlier overflow or a later spell" {
-  campground = cube("{steady_supply}start_level 1\ndemand 0 2600 0 2600")
+  campground = cube("{steady_600}start_level 1\ndemand 0 2600 0 2600")
   spells = simulation.simulate(campground).spells()
   expect spells.map(spell => spell.state) == [:overflowing, :dry, :dry]
   expect verdict(campground, spells)
@@ -9,14 +9,14 @@ test "the verdict gives the first dry spell, and not an earlier overflow or a la
 }
 
 test "the totals don't show a tiny loss as nothing" {
-  campground = cube("{steady_supply}start_level 0\ndemand 600.01 0 199.99")
+  campground = cube("{steady_600}start_level 0\ndemand 600.01 0 199.99")
   totals = totals_table(campground, balance.audit(campground, simulation.simulate(campground)))
   expect totals.lines().filter(line => line.ends_with("<0.1")).map(line => line.cut(' ').0)
     == ["Spilled", "Undelivered"]
 }
 
 fn spell_lines(lines: Str) -> List<Text> {
-  campground = cube("{steady_supply}{lines}")
+  campground = cube("{steady_600}{lines}")
   text = spell_table(campground, simulation.simulate(campground).spells())
   text.lines()[1..].map(line => line.words().list().join(" "))
 }
@@ -35,7 +35,7 @@ test "a spell of one second has its length" {
 }
 
 test "a failed balance is explained with what leaked" {
-  campground = cube("{steady_supply}start_level 0.5\nleak 40\ndemand 400")
+  campground = cube("{steady_600}start_level 0.5\nleak 40\ndemand 400")
   var run = simulation.simulate(campground)
   run.legs[0].leg.end_volume = real.whole(700)
   _ = balance.audit(campground, run) catch imbalance {

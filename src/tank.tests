@@ -1,5 +1,5 @@
 import ./real { literal, whole }
-import ./samples { cube, sloping_supply, steady_supply }
+import ./samples { cube, sloping_1000_to_500, steady_600 }
 
 fn tank_with(supply: Str) -> Tank { Tank(cube("{supply}start_level 0\ndemand 0")) }
 
@@ -8,15 +8,15 @@ fn first_leg(supply: Str, volume: Int, demand: Str, hours: Int = 1) -> Leg {
 }
 
 test "a steady flow moves the volume in a straight line" {
-  leg = first_leg(steady_supply, 500, "2600")
+  leg = first_leg(steady_600, 500, "2600")
   expect leg.state == :normal and leg.hours == literal("0.25") and leg.end_volume == whole(0)
   expect leg.volume_after(literal("0.1")) == whole(300)
 }
 
 test "the refill slows as the level rises" {
   // The volume is 2000 (1 - e^(-t / 2)), which is 1000 when t is 2 ln 2.
-  expect first_leg(sloping_supply, 0, "0").end_volume.to_fixed(9) == "786.938680575"
-  leg = first_leg(sloping_supply, 0, "0", hours: 2)
+  expect first_leg(sloping_1000_to_500, 0, "0").end_volume.to_fixed(9) == "786.938680575"
+  leg = first_leg(sloping_1000_to_500, 0, "0", hours: 2)
   expect leg.hours.to_fixed(12) == "1.386294361120" and leg.end_volume == whole(1000)
 }
 
@@ -29,14 +29,14 @@ test "a leg ends at a row of the table, and the next goes on from there" {
 }
 
 test "a tank is dry or overflows only if the flows don't match" {
-  expect first_leg(sloping_supply, 0, "1000.000000000001").state == :dry
-  expect first_leg(sloping_supply, 0, "1000").state == :normal
-  expect first_leg(sloping_supply, 1000, "499.999999999999").state == :overflowing
-  expect first_leg(sloping_supply, 1000, "500").state == :normal
+  expect first_leg(sloping_1000_to_500, 0, "1000.000000000001").state == :dry
+  expect first_leg(sloping_1000_to_500, 0, "1000").state == :normal
+  expect first_leg(sloping_1000_to_500, 1000, "499.999999999999").state == :overflowing
+  expect first_leg(sloping_1000_to_500, 1000, "500").state == :normal
 }
 
 test "a level that only approaches the floor uses all the time" (volume: u8) {
-  leg = first_leg(sloping_supply, volume, "1000", hours: 5000)
+  leg = first_leg(sloping_1000_to_500, volume, "1000", hours: 5000)
   expect leg.state == :normal and leg.hours == whole(5000)
   expect leg.end_volume.to_fixed(90) == real.zero.to_fixed(90)
 }
@@ -81,7 +81,7 @@ test "the closest rows are still apart in the smallest tank" {
 
 test "the shortest dry spell or overflow still loses something" {
   instant = literal("0.{"0".repeat(99)}1")
-  tank = tank_with(steady_supply)
+  tank = tank_with(steady_600)
   expect tank.next_leg(whole(0), literal("600.1"), instant).undelivered() == instant
   expect tank.next_leg(whole(1000), literal("599.9"), instant).spilled() == instant
 }
