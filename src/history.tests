@@ -1,5 +1,5 @@
 import random
-import ./samples { cube, sloping_1000_to_500, steady_600 }
+import ./samples { cube, haul_line, sloping_1000_to_500, steady_600 }
 
 fn lines_for(site: Site, interval_seconds: Int) -> List<Text> {
   var lines = List<Text>()
@@ -78,10 +78,7 @@ fn liters(milliliters: Int) -> Real { real.whole(milliliters).div_int(1000) }
 fn Case.lines(self) -> Text {
   var lines = "start_level {liters(@stored).div_int(1000)}\nleak {liters(60 * @leak)}\n"
   for rate in @demand { lines.add("demand {liters(60 * rate)}\n") }
-  for Load { minute, volume } in @hauls {
-    lines.add("haul 1 0{minute / 60}:{(minute % 60).zero_pad(2)} {liters(volume)}\n")
-  }
-
+  for Load { minute, volume } in @hauls { lines.add(haul_line(minute, liters(volume))) }
   lines
 }
 

@@ -2,7 +2,8 @@
 import server/scenarios { CommandResult, run_command, start_command }
 import ./real
 import ./samples {
-  cube_size, sloping_300_to_100, steady_100, steady_300, steady_600, trough_size, weekend_tank,
+  cube_size, haul_line, sloping_300_to_100, steady_100, steady_300, steady_600, trough_size,
+  weekend_tank,
 }
 
 const busy = "{cube_size}{steady_600}start_level 0.5\nstart_hour 23\ndemand 1600 700 100 0 500\n"
@@ -884,7 +885,7 @@ test "a report gives just the hours of a truck that's needed, and warns of just 
         + "Even topped up whenever the truck can come, it runs dry on day 1 "
         + "{start_hour.zero_pad(2)}:00:00.\n{line}"
 
-    booked = "{empty}start_hour {start_hour}\nhaul 1 {start_hour.zero_pad(2)}:00 900\n{whole_day}"
+    booked = "{empty}start_hour {start_hour}\n{haul_line(60 * start_hour, 900)}{whole_day}"
     expect run_command(command, booked) == run_command("-", booked)
   })
 }

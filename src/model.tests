@@ -3,6 +3,7 @@
 import random
 import ./balance
 import ./real { Real }
+import ./samples { haul_line }
 import ./simulation
 import ./site
 
@@ -66,10 +67,8 @@ fn Case.file(self) -> Text {
     + (if @leak > 0.0 { "leak {@leak}\n" } else { "" })
     + @rows.map(((head, rate)) => "refill {head} {rate}\n").join("")
     + @demand.map(liters => "demand {liters}\n").join("")
-    + @hauls.map(((minute, liters)) => "haul 1 {clock(minute)} {liters}\n").join("")
+    + @hauls.map(((minute, liters)) => haul_line(minute, liters)).join("")
 }
-
-fn clock(minute: Int) -> Text { "{(minute / 60).zero_pad(2)}:{(minute % 60).zero_pad(2)}" }
 
 fn Case.liters_per_meter(self) -> F64 { @side * @side * 1000.0 }
 

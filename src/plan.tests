@@ -1,5 +1,5 @@
 import random
-import ./samples { cube, sloping_1000_to_500, steady_600 }
+import ./samples { cube, haul_line, sloping_1000_to_500, steady_600 }
 
 // Describes a plan by the hours of the run and their loads.
 fn plan_for(lines: Str, liters: LoadSize, hours: Hours = all_day) -> Text {
@@ -76,10 +76,10 @@ type Case { text: Text, truck: Truck, chances: List<Int> }
 fn random_case(seed: u32) -> Case {
   var rng = random.new(seed)
   supply = if rng.below(2) == 0 { steady_600 } else { sloping_1000_to_500 }
-  var text = "{supply}start_level 0.{rng.below(10)}\ndemand"
-  for _ in 0..5 { text.add(" {100 * rng.between(3, 16)}") }
+  var text = "{supply}start_level 0.{rng.below(10)}\n"
+  for _ in 0..5 { text.add("demand {100 * rng.between(3, 16)}\n") }
   for _ in 0..rng.below(3) {
-    text.add("\nhaul 1 0{rng.below(5)}:{rng.below(6)}0 {100 * rng.between(1, 8)}")
+    text.add(haul_line(60 * rng.below(5) + 10 * rng.below(6), 100 * rng.between(1, 8)))
   }
 
   (first, last, chances) = match rng.below(4) {
@@ -95,7 +95,7 @@ fn random_case(seed: u32) -> Case {
 
 // When the tank first runs dry if a haul of this size is booked for each of these hours.
 fn Case.first_dry(self, hours: [Int], liters: Int) -> Real? {
-  booked = hours.map(hour => "\nhaul 1 0{hour}:00 {liters}").join("")
+  booked = hours.map(hour => haul_line(60 * hour, liters)).join("")
   spells = simulation.simulate(cube("{@text}{booked}")).spells()
   spells.first_where(spell => spell.state == :dry)?.start
 }
@@ -127,7 +127,7 @@ test "a plan lasts once it's booked, and no way to book fewer loads does" (seed:
 
 test "that holds with a leak too" (seed: u32) {
   var rng = random.new(~seed), case = random_case(seed)
-  case.text.add("\nleak {100 * rng.between(1, 5)}")
+  case.text.add("leak {100 * rng.between(1, 5)}\n")
   expect_the_best_plan(case)
 }
 

@@ -22,3 +22,9 @@ pub const weekend_tank = "diameter 2\nheight 1.8\nstart_level 1.5\nsupply_level 
 pub fn cube(other_lines: Str) -> Site { site.parse("{cube_size}{other_lines}") }
 
 pub fn haul(minute: Int, liters: Str) -> Haul { Haul { minute, liters: real.literal(liters) } }
+
+// The minute is counted from the midnight that begins day 1.
+pub fn haul_line<T: Shown>(minute: Int, liters: T) -> Text {
+  hour = minute / 60
+  "haul {hour / 24 + 1} {(hour % 24).zero_pad(2)}:{(minute % 60).zero_pad(2)} {liters}\n"
+}

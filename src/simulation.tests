@@ -1,4 +1,4 @@
-import ./samples { cube, haul, sloping_1000_to_500, steady_600 }
+import ./samples { cube, haul, haul_line, sloping_1000_to_500, steady_600 }
 
 fn seconds(hours: Real) -> Text {
   hours.mul(real.whole(3600)).to_fixed(3).without_trailing_zeros()
@@ -101,8 +101,6 @@ test "hauls unload by time, and then in the order given, as far as they fit" {
 fn state_at(minute: Int, lines: Str) -> State {
   simulate(cube("{steady_600}{lines}")).leg_at(real.whole(minute).div_int(60)).leg.state
 }
-
-fn haul_line(minute: Int, liters: Int) -> Text { "haul 1 00:{minute.zero_pad(2)} {liters}\n" }
 
 test "a load that lasts exactly to the hour or the next load has no spell, at any minute" {
   minute = each(1..59)
