@@ -187,15 +187,15 @@ test "spells, readings and totals match a plain model" (seed: u32) {
   expect_to_match_model(random_case(seed))
 }
 
-test "they match it with hauls too" (seed: u32) {
+test "a run with hauls matches the plain model" (seed: u32) {
   expect_to_match_model(random_case_with_hauls(seed))
 }
 
-test "they match it with a leak too" (seed: u32) {
+test "a run with a leak matches the plain model" (seed: u32) {
   expect_to_match_model(random_case_with_leak(seed))
 }
 
-test "they match it when a leak empties a tank whose refill just meets the demand" {
+test "a run matches the plain model when a leak empties a tank whose refill just meets the demand" {
   expect_to_match_model(Case {
     side: 0.5,
     height: 0.5,

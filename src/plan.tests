@@ -125,7 +125,9 @@ test "a plan lasts once it's booked, and no way to book fewer loads does" (seed:
   expect_the_best_plan(random_case(seed))
 }
 
-test "that holds with a leak too" (seed: u32) {
+test "a leaking tank's plan lasts once it's booked, and no way to book fewer loads does" (
+  seed: u32,
+) {
   var rng = random.new(~seed), case = random_case(seed)
   case.text.add("leak {100 * rng.between(1, 5)}\n")
   expect_the_best_plan(case)

@@ -113,7 +113,7 @@ test "a load that lasts exactly to the hour or the next load has no spell, at an
   expect spells_of("{steady_600}start_level 0\n{two_loads}demand 1200") == until_load
 }
 
-test "a load that fills the tank exactly is a tie too, at any minute" {
+test "a load that fills the tank exactly is a tie, at any minute" {
   minute = each(1..60)
   just_full = "start_level 0\n{haul_line(minute, 1000 - 10 * minute)}demand 0"
   expect state_at(minute, just_full) == :overflowing

@@ -207,7 +207,7 @@ test "no setting may be given twice, even with the same number" {
   expect mistake_in("{name} 1\n{name} 1") == "2: {name} is given twice"
 }
 
-test "only levels and the hour may be 0" {
+test "none of the tank's dimensions may be 0" {
   name = each("diameter", "length", "width", "height")
   expect mistake_in("{name} 0") == "1: {name} can't be 0"
 }
