@@ -6,17 +6,27 @@ import ./samples {
   weekend_tank,
 }
 
+with scenarios
+
+const low_cube = "{cube_size}start_level 0.1\n"
+const four_hours = "demand 400 400 400 400\n"
 const busy = "{cube_size}{steady_600}start_level 0.5\nstart_hour 23\ndemand 1600 700 100 0 500\n"
 
+// Sets up the machine, with the file "busy" on it. A test can do this only once.
 fn with_tool(scene: fn()) {
   scenarios.run(main, autostart: false, files: [("busy", busy)], scene)
 }
 
-fn output_for(lines: Str) -> Text {
-  run_command("-", input: "{cube_size}{steady_600}{lines}").stdout
+// Runs the tool with a site's file as its standard input. Call it inside `with_tool`.
+fn run_site(input: Str, options: Str = "") -> CommandResult { run_command("- {options}", input) }
+
+fn success(stdout: Str) -> CommandResult { CommandResult { stdout } }
+
+fn refusal(message: Str) -> CommandResult {
+  CommandResult { exit_code: 2, stderr: "watertank: {message}\n" }
 }
 
-test "a whole report" with scenarios {
+test "a whole report" {
   expected = """
     Time            Level m  Stored L  Refill L/h  Demand L/h
     day 1 23:00:00    0.500     500.0       600.0      1600.0  |##########          |
@@ -43,12 +53,12 @@ test "a whole report" with scenarios {
 
     """
   with_tool(() => {
-    expect run_command("busy") == CommandResult { stdout: expected }
-    expect run_command("-", input: busy) == CommandResult { stdout: expected }
+    expect run_command("busy") == success(expected)
+    expect run_site(busy) == success(expected)
   })
 }
 
-test "the time between readings changes nothing but the history" with scenarios {
+test "the time between readings changes nothing but the history" {
   (interval, readings) = each(("7m", 44), ("90s", 201), ("100h", 2))
   with_tool(() => {
     (history_lines, rest) = run_command("busy --every {interval}").stdout.cut_text("\n\n")
@@ -57,25 +67,26 @@ test "the time between readings changes nothing but the history" with scenarios 
   })
 }
 
-test "the time between readings is in whole seconds" with scenarios {
+test "the time between readings is in whole seconds" {
   with_tool(() => {
     refused = run_command("busy --every {each("0s", "1.5s")}")
     expect refused.exit_code == 2 and refused.stderr.contains("must be a whole number of seconds")
   })
 }
 
-test "a tank that lasts" with scenarios {
+test "a tank that lasts" {
   with_tool(() => {
-    quiet = output_for("start_level 0.5\ndemand 600")
+    quiet = run_site("{cube_size}{steady_600}start_level 0.5\ndemand 600").stdout
     expect quiet.contains("No dry spells or overflows.\n")
     expect quiet.ends_with("The tank lasts: all of the demand is met.\n")
-    expect output_for("start_level 1\ndemand 0").contains("The tank lasts")
+    expect run_site("{cube_size}{steady_600}start_level 1\ndemand 0").stdout
+      .contains("The tank lasts")
   })
 }
 
-test "a spell of less than a second is still reported" with scenarios {
+test "a spell of less than a second is still reported" {
   with_tool(() => {
-    expect output_for("start_level 0.89999\ndemand 1500 0")
+    expect run_site("{cube_size}{steady_600}start_level 0.89999\ndemand 1500 0").stdout
       .contains("Dry spell  day 1 01:00:00  day 1 01:00:00  <0:00:01    <0.1  undelivered\n")
   })
 }
@@ -97,47 +108,42 @@ test "a run that loses water fails with an explanation" {
   panic("the lost liter wasn't noticed")
 }
 
-fn refusal(message: Str) -> CommandResult {
-  CommandResult { exit_code: 2, stderr: "watertank: {message}\n" }
+test "the help gives the file's settings, and its warnings" {
+  phrase = each(
+    "refill HEAD RATE",
+    "hours COUNT",
+    "leak RATE",
+    "haul DAY HH:MM LITERS",
+    "A plan leaves no margin",
+    "Office hours are 8-17",
+    "Each option may be given only once",
+  )
+  with_tool(() => { expect run_command("--help").stdout.contains(phrase) })
 }
 
-test "bad input is explained" with scenarios {
+test "bad input is explained" {
   with_tool(() => {
     expect run_command("x") == refusal("\"x\": no such file or folder")
-    expect run_command("-", input: "\nheight 0") == refusal("-, line 2: height can't be 0")
-    expect run_command("-", input: "diameter 1") == refusal("-: height is missing")
-    expect run_command("--help").stdout.contains("refill HEAD RATE")
-    expect run_command("--help").stdout.contains("hours COUNT")
-    expect run_command("--help").stdout.contains("leak RATE")
-    expect run_command("--help").stdout.contains("haul DAY HH:MM LITERS")
-    expect run_command("--help").stdout.contains("A plan leaves no margin")
-    expect run_command("--help").stdout.contains("Office hours are 8-17")
-    expect run_command("--help").stdout.contains("Each option may be given only once")
+    expect run_site("\nheight 0") == refusal("-, line 2: height can't be 0")
+    expect run_site("diameter 1") == refusal("-: height is missing")
   })
 }
 
-// Runs the tool on a cube that starts a tenth full.
-fn run_low_cube(lines: Str) -> CommandResult {
-  run_command("-", input: "{cube_size}start_level 0.1\n{lines}")
-}
-
-const four_hours = "demand 400 400 400 400\n"
-
-test "a table that starts above the tank's lowest head gives no report" with scenarios {
+test "a table that starts above the tank's lowest head gives no report" {
   (supply, head) = each(
     ("supply_level 1.5\nrefill 3 1000\n", "0.5"),
     ("supply_level 1.75\nrefill 0.750000000001 100\nrefill 2 300\n", "0.75"),
     ("supply_level 0.8\nrefill 0.1 100\nrefill 0.8 500\n", "0"),
   )
   with_tool(() => {
-    expect run_low_cube("{supply}{four_hours}") == refusal(
+    expect run_site("{low_cube}{supply}{four_hours}") == refusal(
       "-: refill needs another row, for a head of {head} m or less, which is the lowest head that "
         + "the tank can have"
     )
   })
 }
 
-test "a row for no head gives a straight line down to nothing" with scenarios {
+test "a row for no head gives a straight line down to nothing" {
   expected = """
     Time            Level m  Stored L  Refill L/h  Demand L/h
     day 1 00:00:00    0.100     100.0       466.7       400.0  |##                  |
@@ -161,12 +167,12 @@ test "a row for no head gives a straight line down to nothing" with scenarios {
 
     """
   with_tool(() => {
-    expect run_low_cube("supply_level 1.5\nrefill 3 1000\nrefill 0 0\n{four_hours}")
-      == CommandResult { stdout: expected }
+    expect run_site("{low_cube}supply_level 1.5\nrefill 3 1000\nrefill 0 0\n{four_hours}")
+      == success(expected)
   })
 }
 
-test "a row at exactly the lowest head is enough" with scenarios {
+test "a row at exactly the lowest head is enough" {
   expected = """
     Time            Level m  Stored L  Refill L/h  Demand L/h
     day 1 00:00:00    0.100     100.0       280.0       400.0  |##                  |
@@ -191,11 +197,11 @@ test "a row at exactly the lowest head is enough" with scenarios {
 
     """
   with_tool(() => {
-    expect run_low_cube("{sloping_300_to_100}{four_hours}") == CommandResult { stdout: expected }
+    expect run_site("{low_cube}{sloping_300_to_100}{four_hours}") == success(expected)
   })
 }
 
-test "hours that match the demand leave the report as it is" with scenarios {
+test "hours that match the demand leave the report as it is" {
   expected = """
     Time            Level m  Stored L  Refill L/h  Demand L/h
     day 1 00:00:00    0.100     100.0       300.0       100.0  |##                  |
@@ -219,21 +225,21 @@ test "hours that match the demand leave the report as it is" with scenarios {
 
     """
   with_tool(() => {
-    expect run_low_cube("{steady_300}demand 100 100\n{each("hours 3\n", "")}demand 1600\n")
-      == CommandResult { stdout: expected }
+    expect run_site("{low_cube}{steady_300}demand 100 100\n{each("hours 3\n", "")}demand 1600\n")
+      == success(expected)
   })
 }
 
-test "demand that's shifted or cut short gives no report" with scenarios {
+test "demand that's shifted or cut short gives no report" {
   with_tool(() => {
-    expect run_low_cube("{steady_300}hours 12\ndemand 0 0 0 0 0 100 100 1 600 100 0 0 0\n")
+    expect run_site("{low_cube}{steady_300}hours 12\ndemand 0 0 0 0 0 100 100 1 600 100 0 0 0\n")
       == refusal("-: hours is 12, but demand has 13 numbers")
-    expect run_low_cube("{steady_300}hours 48\n{four_hours}")
+    expect run_site("{low_cube}{steady_300}hours 48\n{four_hours}")
       == refusal("-: hours is 48, but demand has 4 numbers")
   })
 }
 
-test "a reader that goes away ends the tool with 141" with scenarios {
+test "a reader that goes away ends the tool with 141" {
   with_tool(() => {
     process = start_command("busy")
     process.close_output()
@@ -241,7 +247,7 @@ test "a reader that goes away ends the tool with 141" with scenarios {
   })
 }
 
-test "a booked load ends a dry spell" with scenarios {
+test "a booked load ends a dry spell" {
   expected = """
     Time            Level m  Stored L  Refill L/h  Demand L/h
     day 1 23:00:00    0.100     100.0       280.0       400.0  |##                  |
@@ -273,12 +279,10 @@ test "a booked load ends a dry spell" with scenarios {
     """
   input = "{cube_size}start_level 0.1\n{sloping_300_to_100}"
     + "start_hour 23\nhaul 2 00:30 600\ndemand 400 400 400\n"
-  with_tool(() => {
-    expect run_command("- --every 30m", input) == CommandResult { stdout: expected }
-  })
+  with_tool(() => { expect run_site(input, "--every 30m") == success(expected) })
 }
 
-test "what doesn't fit stays on the truck" with scenarios {
+test "what doesn't fit stays on the truck" {
   expected = """
     Time            Level m  Stored L  Refill L/h  Demand L/h
     day 1 00:00:00    1.000    1000.0       300.0       100.0  |####################| overflowing
@@ -309,12 +313,10 @@ test "what doesn't fit stays on the truck" with scenarios {
     """
   input = "{cube_size}start_level 0.2\n{steady_300}"
     + "haul 1 01:15 500\nhaul 1 00:00 600\nhaul 1 00:00 400\ndemand 100 100 700\n"
-  with_tool(() => {
-    expect run_command("-", input) == CommandResult { stdout: expected }
-  })
+  with_tool(() => { expect run_site(input) == success(expected) })
 }
 
-test "a load that comes just as the tank empties is in time" with scenarios {
+test "a load that comes just as the tank empties is in time" {
   expected = """
     Time            Level m  Stored L  Refill L/h  Demand L/h
     day 1 00:00:00    0.400     400.0       300.0       900.0  |########            |
@@ -344,23 +346,21 @@ test "a load that comes just as the tank empties is in time" with scenarios {
 
     """
   input = "{cube_size}start_level 0.4\n{steady_300}haul 1 00:40 200\ndemand 900 300\n"
-  with_tool(() => {
-    expect run_command("- --every 20m", input) == CommandResult { stdout: expected }
-  })
+  with_tool(() => { expect run_site(input, "--every 20m") == success(expected) })
 }
 
-test "a haul at the run's end gives no report" with scenarios {
+test "a haul at the run's end gives no report" {
   input =
     "{cube_size}start_level 0.4\n{steady_300}start_hour 22\ndemand 900 300\nhaul 2 00:00 200\n"
   with_tool(() => {
-    expect run_command("-", input) == refusal(
+    expect run_site(input) == refusal(
       "-, line 10: a haul must be at or after the run's start, day 1 22:00:00, and before its end, "
         + "day 2 00:00:00"
     )
   })
 }
 
-test "a plan for the weekend" with scenarios {
+test "a plan for the weekend" {
   expected = """
     Time            Level m  Stored L  Refill L/h  Demand L/h
     day 1 12:00:00    1.500    4712.4       350.0       100.0  |#################   |
@@ -399,12 +399,11 @@ test "a plan for the weekend" with scenarios {
     + "demand 40 20 20 20 40 150 600 1300 1700 1400 900 500\n"
     + "demand 300 200 100 100 50 50\n"
   with_tool(() => {
-    expect run_command("- --every 12h --truck 3000 --truck-hours 8-17", input)
-      == CommandResult { stdout: expected }
+    expect run_site(input, "--every 12h --truck 3000 --truck-hours 8-17") == success(expected)
   })
 }
 
-test "planned loads go on top of those booked" with scenarios {
+test "planned loads go on top of those booked" {
   expected = """
     Time            Level m  Stored L  Refill L/h  Demand L/h
     day 1 22:00:00    0.500     500.0       300.0       600.0  |##########          |
@@ -441,12 +440,11 @@ test "planned loads go on top of those booked" with scenarios {
   input = "{cube_size}start_level 0.5\n{steady_300}start_hour 22\n"
     + "haul 2 02:30 400\nhaul 2 01:00 100\ndemand 600 700 300 700 900 500\n"
   with_tool(() => {
-    expect run_command("- --truck 250 --truck-hours 23-1", input)
-      == CommandResult { stdout: expected }
+    expect run_site(input, "--truck 250 --truck-hours 23-1") == success(expected)
   })
 }
 
-test "a plan of one load" with scenarios {
+test "a plan of one load" {
   expected = """
     Time            Level m  Stored L  Refill L/h  Demand L/h
     day 1 00:00:00    0.200     200.0       300.0       400.0  |####                |
@@ -474,12 +472,10 @@ test "a plan of one load" with scenarios {
 
     """
   input = "{cube_size}start_level 0.2\n{steady_300}demand 400 900\n"
-  with_tool(() => {
-    expect run_command("- --truck 500", input) == CommandResult { stdout: expected }
-  })
+  with_tool(() => { expect run_site(input, "--truck 500") == success(expected) })
 }
 
-test "a tank that no plan can save" with scenarios {
+test "a tank that no plan can save" {
   expected = """
     Time            Level m  Stored L  Refill L/h  Demand L/h
     day 1 16:00:00    0.500     500.0       300.0       600.0  |##########          |
@@ -507,23 +503,22 @@ test "a tank that no plan can save" with scenarios {
     """
   input = "{cube_size}start_level 0.5\n{steady_300}start_hour 16\ndemand 600 700 700 700\n"
   with_tool(() => {
-    expect run_command("- --truck 3000 --truck-hours 8-17", input)
-      == CommandResult { stdout: expected }
+    expect run_site(input, "--truck 3000 --truck-hours 8-17") == success(expected)
   })
 }
 
-test "a truck that isn't needed changes nothing, and a useless one adds two lines" with scenarios {
+test "a truck that isn't needed changes nothing, and a useless one adds two lines" {
   start = "{cube_size}{steady_600}start_level 0.5\n{each("", "haul 1 00:10 50\n")}demand"
   with_tool(() => {
-    expect run_command("- --truck 5", "{start} 1100") == run_command("-", "{start} 1100")
-    expect run_command("- --truck 5", "{start} 1400 2600").stdout
-      == run_command("-", "{start} 1400 2600").stdout
+    expect run_site("{start} 1100", "--truck 5") == run_site("{start} 1100")
+    expect run_site("{start} 1400 2600", "--truck 5").stdout
+      == run_site("{start} 1400 2600").stdout
         + "Even topped up whenever the truck can come, it runs dry on day 1 01:30:00.\n"
         + "The truck is taken to come only on the hour, from 00:00 through 23:00.\n"
   })
 }
 
-test "bad truck options are refused" with scenarios {
+test "bad truck options are refused" {
   (options, reason) = each(
     ("--truck {each("0", "-1", "1000000000")}", "must be from 1 to 999999999"),
     ("--truck {each("2.5", "3,000", "x")}", "--truck has to be an integer"),
@@ -535,7 +530,7 @@ test "bad truck options are refused" with scenarios {
   })
 }
 
-test "the truck's hours are two, from 0 to 23" with scenarios {
+test "the truck's hours are two, from 0 to 23" {
   hours =
     each("8", "8-", "-17", "8-24", "24-8", "8-17-20", "8--17", "+8-17", "8.5-17", "8:00-17:00")
   with_tool(() => {
@@ -545,7 +540,7 @@ test "the truck's hours are two, from 0 to 23" with scenarios {
   })
 }
 
-test "a leak lowers the level, and has a row in the totals" with scenarios {
+test "a leak lowers the level, and has a row in the totals" {
   expected = """
     Time            Level m  Stored L  Refill L/h  Demand L/h
     day 1 00:00:00    0.800    1600.0       100.0       340.0  |################    |
@@ -569,12 +564,10 @@ test "a leak lowers the level, and has a row in the totals" with scenarios {
 
     """
   input = "{trough_size}{steady_100}start_level 0.8\nleak 60\ndemand 340 140 0\n"
-  with_tool(() => {
-    expect run_command("-", input) == CommandResult { stdout: expected }
-  })
+  with_tool(() => { expect run_site(input) == success(expected) })
 }
 
-test "a leak under a refill that slows as the level rises" with scenarios {
+test "a leak under a refill that slows as the level rises" {
   expected = """
     Time            Level m  Stored L  Refill L/h  Demand L/h
     day 1 12:00:00    1.500    4712.4       350.0       100.0  |#################   |
@@ -601,12 +594,10 @@ test "a leak under a refill that slows as the level rises" with scenarios {
   input = "leak 40  # the crack\n{weekend_tank}hours 24\n"
     + "demand 100 100 150 250 400 600 800 900 700 500 250 100\n"
     + "demand 40 20 20 20 40 150 600 1300 1600 1200 700 500\n"
-  with_tool(() => {
-    expect run_command("- --every 6h", input) == CommandResult { stdout: expected }
-  })
+  with_tool(() => { expect run_site(input, "--every 6h") == success(expected) })
 }
 
-test "a full tank spills what's left after the demand and the leak" with scenarios {
+test "a full tank spills what's left after the demand and the leak" {
   expected = """
     Time            Level m  Stored L  Refill L/h  Demand L/h
     day 1 00:00:00    0.900     900.0       300.0         0.0  |##################  |
@@ -638,12 +629,10 @@ test "a full tank spills what's left after the demand and the leak" with scenari
     """
   input = "{cube_size}start_level 0.9\nsupply_level 2\nrefill 0 300\nrefill 2 300\n"
     + "leak 100\ndemand 0 200 50 250\n"
-  with_tool(() => {
-    expect run_command("- --every 30m", input) == CommandResult { stdout: expected }
-  })
+  with_tool(() => { expect run_site(input, "--every 30m") == success(expected) })
 }
 
-test "a leak of 0 has no row, and a tiny one isn't shown as nothing" with scenarios {
+test "a leak of 0 has no row, and a tiny one isn't shown as nothing" {
   expected = """
     Time            Level m  Stored L  Refill L/h  Demand L/h
     day 1 00:00:00    0.800    1600.0       100.0       300.0  |################    |
@@ -667,25 +656,25 @@ test "a leak of 0 has no row, and a tiny one isn't shown as nothing" with scenar
   row = "Leaked                 <0.1\n"
   input = "{trough_size}{steady_100}start_level 0.8\ndemand 300 200\n"
   with_tool(() => {
-    expect run_command("-", input + each("", "leak 0\n")) == CommandResult { stdout: expected }
-    expect run_command("-", "{input}leak 0.01\n")
-      == CommandResult { stdout: expected.replace("Stored at the end", "{row}Stored at the end") }
+    expect run_site(input + each("", "leak 0\n")) == success(expected)
+    expect run_site("{input}leak 0.01\n")
+      == success(expected.replace("Stored at the end", "{row}Stored at the end"))
   })
 }
 
-test "a repeated or negative leak gives no report" with scenarios {
+test "a repeated or negative leak gives no report" {
   start = "{trough_size}{steady_100}start_level 0.8\n"
   with_tool(() => {
-    expect run_command("-", "{start}leak 40\ndemand 300 200\nleak 40\n")
+    expect run_site("{start}leak 40\ndemand 300 200\nleak 40\n")
       == refusal("-, line 10: leak is given twice")
-    expect run_command("-", "{start}demand 300 200\nleak -40\n") == refusal(
+    expect run_site("{start}demand 300 200\nleak -40\n") == refusal(
       "-, line 9: expected a number such as 0 or 12.5, with at most 9 digits before the point and "
         + "12 after it, but found \"-40\""
     )
   })
 }
 
-test "campers get an empty tank's refill before the leak does" with scenarios {
+test "campers get an empty tank's refill before the leak does" {
   expected = """
     Time            Level m  Stored L  Refill L/h  Demand L/h
     day 1 00:00:00    0.060     120.0       100.0       300.0  |#                   |
@@ -713,13 +702,13 @@ test "campers get an empty tank's refill before the leak does" with scenarios {
     expect run_command(
       "-",
       "{trough_size}{steady_100}start_level 0.06\nleak 40\ndemand 300 80 20\n",
-    ) == CommandResult { stdout: expected }
-    expect run_command("-", "{trough_size}{steady_100}start_level 0\nleak 40\ndemand 300\n").stdout
+    ) == success(expected)
+    expect run_site("{trough_size}{steady_100}start_level 0\nleak 40\ndemand 300\n").stdout
       .contains("\nLeaked                  0.0\n")
   })
 }
 
-test "a plan allows for a leak" with scenarios {
+test "a plan allows for a leak" {
   expected = """
     Time            Level m  Stored L  Refill L/h  Demand L/h
     day 1 08:00:00    0.500    1000.0       100.0       400.0  |##########          |
@@ -752,12 +741,10 @@ test "a plan allows for a leak" with scenarios {
     """
   input = "{trough_size}{steady_100}start_level 0.5\nstart_hour 8\nhaul 1 08:30 200\n"
     + "demand 400 400 400 300\nleak 70\n"
-  with_tool(() => {
-    expect run_command("- --truck 500", input) == CommandResult { stdout: expected }
-  })
+  with_tool(() => { expect run_site(input, "--truck 500") == success(expected) })
 }
 
-test "a plan says that its truck's hours run overnight" with scenarios {
+test "a plan says that its truck's hours run overnight" {
   expected = """
     Time            Level m  Stored L  Refill L/h  Demand L/h
     day 1 17:00:00    1.000    1000.0       100.0       600.0  |####################|
@@ -787,12 +774,11 @@ test "a plan says that its truck's hours run overnight" with scenarios {
     """
   input = "{cube_size}{steady_100}start_level 1\nstart_hour 17\ndemand 600 600 600\n"
   with_tool(() => {
-    expect run_command("- --truck 500 --truck-hours 8-5", input)
-      == CommandResult { stdout: expected }
+    expect run_site(input, "--truck 500 --truck-hours 8-5") == success(expected)
   })
 }
 
-test "a plan says that its truck comes once a day, and that it has no margin" with scenarios {
+test "a plan says that its truck comes once a day, and that it has no margin" {
   expected = """
     Time            Level m  Stored L  Refill L/h  Demand L/h
     day 1 09:00:00    0.500     500.0       100.0       600.0  |##########          |
@@ -820,12 +806,11 @@ test "a plan says that its truck comes once a day, and that it has no margin" wi
     """
   input = "{cube_size}{steady_100}start_level 0\nstart_hour 9\ndemand 600\n"
   with_tool(() => {
-    expect run_command("- --truck 500 --truck-hours 9-9", input)
-      == CommandResult { stdout: expected }
+    expect run_site(input, "--truck 500 --truck-hours 9-9") == success(expected)
   })
 }
 
-test "a truck that's no use is said to come only on the hour" with scenarios {
+test "a truck that's no use is said to come only on the hour" {
   expected = """
     Time            Level m  Stored L  Refill L/h  Demand L/h
     day 1 00:00:00    1.000    1000.0       100.0      1600.0  |####################|
@@ -849,9 +834,7 @@ test "a truck that's no use is said to come only on the hour" with scenarios {
 
     """
   input = "{cube_size}{steady_100}start_level 1\ndemand 1600\n"
-  with_tool(() => {
-    expect run_command("- --truck 500", input) == CommandResult { stdout: expected }
-  })
+  with_tool(() => { expect run_site(input, "--truck 500") == success(expected) })
 }
 
 // Describes the times of a report's planned loads as the truck's hours.
@@ -867,30 +850,30 @@ test "a report gives just the hours of a truck that's needed, and warns of just 
   hours: plan.Hours?,
   start_hour: site.HourOfDay,
   has_leak: Bool,
-) with scenarios {
-  command = if hours is some(given) { "- --truck 1 --truck-hours {given}" } else { "- --truck 1" }
+) {
+  options = if hours is some(given) { "--truck 1 --truck-hours {given}" } else { "--truck 1" }
   empty = "{cube_size}{steady_100}start_level 0\n{if has_leak { "leak 5\n" } else { "" }}"
   whole_day = "demand{" 110".repeat(24)}"
   with_tool(() => {
     // This tank needs loads at every chance, for a day from the truck's first.
-    every_chance = run_command(command, "{empty}start_hour {hours?.first else 0}\n{whole_day}")
+    every_chance = run_site("{empty}start_hour {hours?.first else 0}\n{whole_day}", options)
     line = "The truck is taken to come only on the hour, {hours_of_loads(every_chance.stdout)}.\n"
     warning = "The plan adds no margin: with a late truck or more demand, the tank can run dry.\n"
     expect every_chance.stdout.ends_with(" loads.\n{line}{warning}")
     expect every_chance.stdout.count("The truck") == 1
 
     hopeless = "{empty}start_hour {start_hour}\ndemand 999999999"
-    expect run_command(command, hopeless).stdout
-      == run_command("-", hopeless).stdout
+    expect run_site(hopeless, options).stdout
+      == run_site(hopeless).stdout
         + "Even topped up whenever the truck can come, it runs dry on day 1 "
         + "{start_hour.zero_pad(2)}:00:00.\n{line}"
 
     booked = "{empty}start_hour {start_hour}\n{haul_line(60 * start_hour, 900)}{whole_day}"
-    expect run_command(command, booked) == run_command("-", booked)
+    expect run_site(booked, options) == run_site(booked)
   })
 }
 
-test "an option that's given twice is refused, however it's written" with scenarios {
+test "an option that's given twice is refused, however it's written" {
   (name, first, second, others) = each(
     ("--truck-hours", "8-11", each("8-11", "14-17"), "--truck 500"),
     ("--truck", "500", each("500", "700"), "--every 1h"),
@@ -905,7 +888,7 @@ test "an option that's given twice is refused, however it's written" with scenar
   })
 }
 
-test "a reading at the very start of an overflow says so" with scenarios {
+test "a reading at the very start of an overflow says so" {
   expected = """
     Time            Level m  Stored L  Refill L/h  Demand L/h
     day 1 00:00:00    0.000       0.0       100.0       160.0  |                    | dry
@@ -943,13 +926,10 @@ test "a reading at the very start of an overflow says so" with scenarios {
 
     """
   input = "{cube_size}{steady_100}start_level 0\ndemand 160 40\nhaul 1 00:10 1000\n"
-  with_tool(() => {
-    expect run_command("- --every 10m", input) == CommandResult { stdout: expected }
-  })
+  with_tool(() => { expect run_site(input, "--every 10m") == success(expected) })
 }
 
-test "a tank that the leak keeps empty lasts, and its report says nothing of a truck"
-    with scenarios {
+test "a tank that the leak keeps empty lasts, and its report says nothing of a truck" {
   expected = """
     Time            Level m  Stored L  Refill L/h  Demand L/h
     day 1 00:00:00    0.020      20.0       100.0       100.0  |                    |
@@ -975,7 +955,6 @@ test "a tank that the leak keeps empty lasts, and its report says nothing of a t
     """
   input = "{cube_size}{steady_100}start_level 0.02\nleak 40\ndemand 100 100 100 100\n"
   with_tool(() => {
-    expect run_command("- --truck 100 --truck-hours 22-5", input)
-      == CommandResult { stdout: expected }
+    expect run_site(input, "--truck 100 --truck-hours 22-5") == success(expected)
   })
 }
