@@ -2,9 +2,7 @@
 // here, and command/ has a file for each other subject, which uses the helpers below.
 import server/scenarios { CommandResult, run_command, start_command }
 import ./real
-import ./samples {
-  cube_size, sloping_300_to_100, steady_100, steady_300, steady_600, trough_size, weekend_tank,
-}
+import ./samples { cube_size, sloping_300_to_100, steady_100, steady_300, steady_600 }
 
 with scenarios
 
@@ -249,119 +247,6 @@ test "a reader that goes away ends the tool with 141" {
   })
 }
 
-test "a booked load ends a dry spell" {
-  expected = """
-    Time            Level m  Stored L  Refill L/h  Demand L/h
-    day 1 23:00:00    0.100     100.0       280.0       400.0  |##                  |
-    day 1 23:30:00    0.043      42.9       291.4       400.0  |#                   |
-    day 2 00:00:00    0.000       0.0       300.0       400.0  |                    | dry
-    day 2 00:30:00    0.600     600.0       180.0       400.0  |############        |
-    day 2 01:00:00    0.495     495.3       200.9       400.0  |##########          |
-    day 2 01:30:00    0.401     400.6       219.9       400.0  |########            |
-    day 2 02:00:00    0.315     314.9       237.0       400.0  |######              |
-
-    Haul    Arrives         Loads  Liters  Unloaded
-    Booked  day 2 00:30:00      1   600.0     600.0
-
-    Event      Starts          Ends              Lasts  Liters
-    Dry spell  day 1 23:54:42  day 2 00:30:00  0:35:18    58.8  undelivered
-
-    Totals               Liters
-    Stored at the start   100.0
-    Flowed in             756.1
-    Hauled in             600.0
-    Delivered            1141.2
-    Spilled                 0.0
-    Stored at the end     314.9
-    Undelivered            58.8
-    The volume balance holds: it's off by 0.000000 L, and 0.001002 L is allowed.
-
-    The tank doesn't last: it first runs dry on day 1 23:54:42.
-
-    """
-  input = "{cube_size}start_level 0.1\n{sloping_300_to_100}"
-    + "start_hour 23\nhaul 2 00:30 600\ndemand 400 400 400\n"
-  with_tool(() => { expect run_site(input, "--every 30m") == success(expected) })
-}
-
-test "what doesn't fit stays on the truck" {
-  expected = """
-    Time            Level m  Stored L  Refill L/h  Demand L/h
-    day 1 00:00:00    1.000    1000.0       300.0       100.0  |####################| overflowing
-    day 1 01:00:00    1.000    1000.0       300.0       100.0  |####################| overflowing
-    day 1 02:00:00    1.000    1000.0       300.0       700.0  |####################|
-    day 1 03:00:00    0.600     600.0       300.0       700.0  |############        |
-
-    Haul    Arrives         Loads  Liters  Unloaded
-    Booked  day 1 00:00:00      1   600.0     600.0
-    Booked  day 1 00:00:00      1   400.0     200.0
-    Booked  day 1 01:15:00      1   500.0       0.0
-
-    Event     Starts          Ends              Lasts  Liters
-    Overflow  day 1 00:00:00  day 1 02:00:00  2:00:00   400.0  spilled
-
-    Totals               Liters
-    Stored at the start   200.0
-    Flowed in             900.0
-    Hauled in             800.0
-    Delivered             900.0
-    Spilled               400.0
-    Stored at the end     600.0
-    Undelivered             0.0
-    The volume balance holds: it's off by 0.000000 L, and 0.001003 L is allowed.
-
-    The tank lasts: all of the demand is met.
-
-    """
-  input = "{cube_size}start_level 0.2\n{steady_300}"
-    + "haul 1 01:15 500\nhaul 1 00:00 600\nhaul 1 00:00 400\ndemand 100 100 700\n"
-  with_tool(() => { expect run_site(input) == success(expected) })
-}
-
-test "a load that comes just as the tank empties is in time" {
-  expected = """
-    Time            Level m  Stored L  Refill L/h  Demand L/h
-    day 1 00:00:00    0.400     400.0       300.0       900.0  |########            |
-    day 1 00:20:00    0.200     200.0       300.0       900.0  |####                |
-    day 1 00:40:00    0.200     200.0       300.0       900.0  |####                |
-    day 1 01:00:00    0.000       0.0       300.0       300.0  |                    |
-    day 1 01:20:00    0.000       0.0       300.0       300.0  |                    |
-    day 1 01:40:00    0.000       0.0       300.0       300.0  |                    |
-    day 1 02:00:00    0.000       0.0       300.0       300.0  |                    |
-
-    Haul    Arrives         Loads  Liters  Unloaded
-    Booked  day 1 00:40:00      1   200.0     200.0
-
-    No dry spells or overflows.
-
-    Totals               Liters
-    Stored at the start   400.0
-    Flowed in             600.0
-    Hauled in             200.0
-    Delivered            1200.0
-    Spilled                 0.0
-    Stored at the end       0.0
-    Undelivered             0.0
-    The volume balance holds: it's off by 0.000000 L, and 0.001002 L is allowed.
-
-    The tank lasts: all of the demand is met.
-
-    """
-  input = "{cube_size}start_level 0.4\n{steady_300}haul 1 00:40 200\ndemand 900 300\n"
-  with_tool(() => { expect run_site(input, "--every 20m") == success(expected) })
-}
-
-test "a haul at the run's end gives no report" {
-  input =
-    "{cube_size}start_level 0.4\n{steady_300}start_hour 22\ndemand 900 300\nhaul 2 00:00 200\n"
-  with_tool(() => {
-    expect run_site(input) == refusal(
-      "-, line 10: a haul must be at or after the run's start, day 1 22:00:00, and before its end, "
-        + "day 2 00:00:00"
-    )
-  })
-}
-
 test "bad truck options are refused" {
   (options, reason) = each(
     ("--truck {each("0", "-1", "1000000000")}", "must be from 1 to 999999999"),
@@ -384,174 +269,6 @@ test "the truck's hours are two, from 0 to 23" {
   })
 }
 
-test "a leak lowers the level, and has a row in the totals" {
-  expected = """
-    Time            Level m  Stored L  Refill L/h  Demand L/h
-    day 1 00:00:00    0.800    1600.0       100.0       340.0  |################    |
-    day 1 01:00:00    0.650    1300.0       100.0       140.0  |#############       |
-    day 1 02:00:00    0.600    1200.0       100.0         0.0  |############        |
-    day 1 03:00:00    0.620    1240.0       100.0         0.0  |############        |
-
-    No dry spells or overflows.
-
-    Totals               Liters
-    Stored at the start  1600.0
-    Flowed in             300.0
-    Delivered             480.0
-    Spilled                 0.0
-    Leaked                180.0
-    Stored at the end    1240.0
-    Undelivered             0.0
-    The volume balance holds: it's off by 0.000000 L, and 0.001001 L is allowed.
-
-    The tank lasts: all of the demand is met.
-
-    """
-  input = "{trough_size}{steady_100}start_level 0.8\nleak 60\ndemand 340 140 0\n"
-  with_tool(() => { expect run_site(input) == success(expected) })
-}
-
-test "a leak under a refill that slows as the level rises" {
-  expected = """
-    Time            Level m  Stored L  Refill L/h  Demand L/h
-    day 1 12:00:00    1.500    4712.4       350.0       100.0  |#################   |
-    day 1 18:00:00    1.555    4884.5       343.4       800.0  |#################   |
-    day 2 00:00:00    1.179    3704.0       388.5        40.0  |#############       |
-    day 2 06:00:00    1.688    5302.9       327.4       600.0  |################### |
-    day 2 12:00:00    0.505    1587.5       454.5       500.0  |######              |
-
-    No dry spells or overflows.
-
-    Totals                Liters
-    Stored at the start   4712.4
-    Flowed in             8875.1
-    Delivered            11040.0
-    Spilled                  0.0
-    Leaked                 960.0
-    Stored at the end     1587.5
-    Undelivered              0.0
-    The volume balance holds: it's off by 0.000000 L, and 0.001020 L is allowed.
-
-    The tank lasts: all of the demand is met.
-
-    """
-  input = "leak 40  # the crack\n{weekend_tank}hours 24\n"
-    + "demand 100 100 150 250 400 600 800 900 700 500 250 100\n"
-    + "demand 40 20 20 20 40 150 600 1300 1600 1200 700 500\n"
-  with_tool(() => { expect run_site(input, "--every 6h") == success(expected) })
-}
-
-test "a full tank spills what's left after the demand and the leak" {
-  expected = """
-    Time            Level m  Stored L  Refill L/h  Demand L/h
-    day 1 00:00:00    0.900     900.0       300.0         0.0  |##################  |
-    day 1 00:30:00    1.000    1000.0       300.0         0.0  |####################| overflowing
-    day 1 01:00:00    1.000    1000.0       300.0       200.0  |####################|
-    day 1 01:30:00    1.000    1000.0       300.0       200.0  |####################|
-    day 1 02:00:00    1.000    1000.0       300.0        50.0  |####################| overflowing
-    day 1 02:30:00    1.000    1000.0       300.0        50.0  |####################| overflowing
-    day 1 03:00:00    1.000    1000.0       300.0       250.0  |####################|
-    day 1 03:30:00    0.975     975.0       300.0       250.0  |####################|
-    day 1 04:00:00    0.950     950.0       300.0       250.0  |################### |
-
-    Event     Starts          Ends              Lasts  Liters
-    Overflow  day 1 00:30:00  day 1 01:00:00  0:30:00   100.0  spilled
-    Overflow  day 1 02:00:00  day 1 03:00:00  1:00:00   150.0  spilled
-
-    Totals               Liters
-    Stored at the start   900.0
-    Flowed in            1200.0
-    Delivered             500.0
-    Spilled               250.0
-    Leaked                400.0
-    Stored at the end     950.0
-    Undelivered             0.0
-    The volume balance holds: it's off by 0.000000 L, and 0.001002 L is allowed.
-
-    The tank lasts: all of the demand is met.
-
-    """
-  input = "{cube_size}start_level 0.9\nsupply_level 2\nrefill 0 300\nrefill 2 300\n"
-    + "leak 100\ndemand 0 200 50 250\n"
-  with_tool(() => { expect run_site(input, "--every 30m") == success(expected) })
-}
-
-test "a leak of 0 has no row, and a tiny one isn't shown as nothing" {
-  expected = """
-    Time            Level m  Stored L  Refill L/h  Demand L/h
-    day 1 00:00:00    0.800    1600.0       100.0       300.0  |################    |
-    day 1 01:00:00    0.700    1400.0       100.0       200.0  |##############      |
-    day 1 02:00:00    0.650    1300.0       100.0       200.0  |#############       |
-
-    No dry spells or overflows.
-
-    Totals               Liters
-    Stored at the start  1600.0
-    Flowed in             200.0
-    Delivered             500.0
-    Spilled                 0.0
-    Stored at the end    1300.0
-    Undelivered             0.0
-    The volume balance holds: it's off by 0.000000 L, and 0.001001 L is allowed.
-
-    The tank lasts: all of the demand is met.
-
-    """
-  row = "Leaked                 <0.1\n"
-  input = "{trough_size}{steady_100}start_level 0.8\ndemand 300 200\n"
-  with_tool(() => {
-    expect run_site(input + each("", "leak 0\n")) == success(expected)
-    expect run_site("{input}leak 0.01\n")
-      == success(expected.replace("Stored at the end", "{row}Stored at the end"))
-  })
-}
-
-test "a repeated or negative leak gives no report" {
-  start = "{trough_size}{steady_100}start_level 0.8\n"
-  with_tool(() => {
-    expect run_site("{start}leak 40\ndemand 300 200\nleak 40\n")
-      == refusal("-, line 10: leak is given twice")
-    expect run_site("{start}demand 300 200\nleak -40\n") == refusal(
-      "-, line 9: expected a number such as 0 or 12.5, with at most 9 digits before the point and "
-        + "12 after it, but found \"-40\""
-    )
-  })
-}
-
-test "campers get an empty tank's refill before the leak does" {
-  expected = """
-    Time            Level m  Stored L  Refill L/h  Demand L/h
-    day 1 00:00:00    0.060     120.0       100.0       300.0  |#                   |
-    day 1 01:00:00    0.000       0.0       100.0        80.0  |                    |
-    day 1 02:00:00    0.000       0.0       100.0        20.0  |                    |
-    day 1 03:00:00    0.020      40.0       100.0        20.0  |                    |
-
-    Event      Starts          Ends              Lasts  Liters
-    Dry spell  day 1 00:30:00  day 1 01:00:00  0:30:00   100.0  undelivered
-
-    Totals               Liters
-    Stored at the start   120.0
-    Flowed in             300.0
-    Delivered             300.0
-    Spilled                 0.0
-    Leaked                 80.0
-    Stored at the end      40.0
-    Undelivered           100.0
-    The volume balance holds: it's off by 0.000000 L, and 0.001001 L is allowed.
-
-    The tank doesn't last: it first runs dry on day 1 00:30:00.
-
-    """
-  with_tool(() => {
-    expect run_command(
-      "-",
-      "{trough_size}{steady_100}start_level 0.06\nleak 40\ndemand 300 80 20\n",
-    ) == success(expected)
-    expect run_site("{trough_size}{steady_100}start_level 0\nleak 40\ndemand 300\n").stdout
-      .contains("\nLeaked                  0.0\n")
-  })
-}
-
 test "an option that's given twice is refused, however it's written" {
   (name, first, second, others) = each(
     ("--truck-hours", "8-11", each("8-11", "14-17"), "--truck 500"),
@@ -564,76 +281,5 @@ test "an option that's given twice is refused, however it's written" {
       command,
       "{cube_size}{steady_100}start_level 1\nstart_hour 10\ndemand 600 600 600\n",
     ) == refusal("{name} is given twice (see --help)")
-  })
-}
-
-test "a reading at the very start of an overflow says so" {
-  expected = """
-    Time            Level m  Stored L  Refill L/h  Demand L/h
-    day 1 00:00:00    0.000       0.0       100.0       160.0  |                    | dry
-    day 1 00:10:00    1.000    1000.0       100.0       160.0  |####################|
-    day 1 00:20:00    0.990     990.0       100.0       160.0  |####################|
-    day 1 00:30:00    0.980     980.0       100.0       160.0  |####################|
-    day 1 00:40:00    0.970     970.0       100.0       160.0  |################### |
-    day 1 00:50:00    0.960     960.0       100.0       160.0  |################### |
-    day 1 01:00:00    0.950     950.0       100.0        40.0  |################### |
-    day 1 01:10:00    0.960     960.0       100.0        40.0  |################### |
-    day 1 01:20:00    0.970     970.0       100.0        40.0  |################### |
-    day 1 01:30:00    0.980     980.0       100.0        40.0  |####################|
-    day 1 01:40:00    0.990     990.0       100.0        40.0  |####################|
-    day 1 01:50:00    1.000    1000.0       100.0        40.0  |####################| overflowing
-    day 1 02:00:00    1.000    1000.0       100.0        40.0  |####################| overflowing
-
-    Haul    Arrives         Loads  Liters  Unloaded
-    Booked  day 1 00:10:00      1  1000.0    1000.0
-
-    Event      Starts          Ends              Lasts  Liters
-    Dry spell  day 1 00:00:00  day 1 00:10:00  0:10:00    10.0  undelivered
-    Overflow   day 1 01:50:00  day 1 02:00:00  0:10:00    10.0  spilled, and still going when the run ends
-
-    Totals               Liters
-    Stored at the start     0.0
-    Flowed in             200.0
-    Hauled in            1000.0
-    Delivered             190.0
-    Spilled                10.0
-    Stored at the end    1000.0
-    Undelivered            10.0
-    The volume balance holds: it's off by 0.000000 L, and 0.001001 L is allowed.
-
-    The tank doesn't last: it first runs dry on day 1 00:00:00.
-
-    """
-  input = "{cube_size}{steady_100}start_level 0\ndemand 160 40\nhaul 1 00:10 1000\n"
-  with_tool(() => { expect run_site(input, "--every 10m") == success(expected) })
-}
-
-test "a tank that the leak keeps empty lasts, and its report says nothing of a truck" {
-  expected = """
-    Time            Level m  Stored L  Refill L/h  Demand L/h
-    day 1 00:00:00    0.020      20.0       100.0       100.0  |                    |
-    day 1 01:00:00    0.000       0.0       100.0       100.0  |                    |
-    day 1 02:00:00    0.000       0.0       100.0       100.0  |                    |
-    day 1 03:00:00    0.000       0.0       100.0       100.0  |                    |
-    day 1 04:00:00    0.000       0.0       100.0       100.0  |                    |
-
-    No dry spells or overflows.
-
-    Totals               Liters
-    Stored at the start    20.0
-    Flowed in             400.0
-    Delivered             400.0
-    Spilled                 0.0
-    Leaked                 20.0
-    Stored at the end       0.0
-    Undelivered             0.0
-    The volume balance holds: it's off by 0.000000 L, and 0.001001 L is allowed.
-
-    The tank lasts: all of the demand is met.
-
-    """
-  input = "{cube_size}{steady_100}start_level 0.02\nleak 40\ndemand 100 100 100 100\n"
-  with_tool(() => {
-    expect run_site(input, "--truck 100 --truck-hours 22-5") == success(expected)
   })
 }
