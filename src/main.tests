@@ -2,7 +2,7 @@
 // here, and command/ has a file for each other subject, which uses the helpers below.
 import server/scenarios { CommandResult, run_command, start_command }
 import ./real
-import ./samples { cube_size, steady_600 }
+import ./samples { cube_size, steady_100, steady_600 }
 
 with scenarios
 
@@ -65,6 +65,33 @@ test "the time between readings changes nothing but the history" {
   })
 }
 
+test "a spell that starts just after a reading is listed at its time, but doesn't label it" {
+  expected = """
+    Time            Level m  Stored L  Refill L/h  Demand L/h
+    day 1 00:00:00    0.500     500.1       100.0      1300.0  |##########          |
+    day 1 00:25:00    0.000       0.1       100.0      1300.0  |                    |
+    day 1 00:50:00    0.000       0.0       100.0      1300.0  |                    | dry
+    day 1 01:00:00    0.000       0.0       100.0      1300.0  |                    | dry
+
+    Event      Starts          Ends              Lasts  Liters
+    Dry spell  day 1 00:25:00  day 1 01:00:00  0:35:00   699.9  undelivered, and still going when the run ends
+
+    Totals               Liters
+    Stored at the start   500.1
+    Flowed in             100.0
+    Delivered             600.1
+    Spilled                 0.0
+    Stored at the end       0.0
+    Undelivered           699.9
+    The volume balance holds: it's off by 0.000000 L, and 0.001001 L is allowed.
+
+    The tank doesn't last: it first runs dry on day 1 00:25:00.
+
+    """
+  input = "{cube_size}{steady_100}start_level 0.5001\ndemand 1300\n"
+  with_tool(() => { expect run_site(input, "--every 25m") == success(expected) })
+}
+
 test "a tank that lasts" {
   with_tool(() => {
     quiet = run_site("{cube_size}{steady_600}start_level 0.5\ndemand 600").stdout
@@ -75,11 +102,65 @@ test "a tank that lasts" {
   })
 }
 
+test "a tank isn't refilled while it's above its supply, and doesn't drain into it" {
+  expected = """
+    Time            Level m  Stored L  Refill L/h  Demand L/h
+    day 1 00:00:00    0.800     800.0         0.0         0.0  |################    |
+    day 1 01:00:00    0.800     800.0         0.0       300.0  |################    |
+    day 1 02:00:00    0.500     500.0         0.0       300.0  |##########          |
+    day 1 03:00:00    0.310     310.4       189.6         0.0  |######              |
+    day 1 04:00:00    0.430     430.2        69.8         0.0  |#########           |
+
+    No dry spells or overflows.
+
+    Totals               Liters
+    Stored at the start   800.0
+    Flowed in             230.2
+    Delivered             600.0
+    Spilled                 0.0
+    Stored at the end     430.2
+    Undelivered             0.0
+    The volume balance holds: it's off by 0.000000 L, and 0.001001 L is allowed.
+
+    The tank lasts: all of the demand is met.
+
+    """
+  input = "{cube_size}supply_level 0.5\nrefill 0 0\nrefill 0.5 500\n"
+    + "start_level 0.8\ndemand 0 300 300 0\n"
+  with_tool(() => { expect run_site(input) == success(expected) })
+}
+
 test "a spell of less than a second is still reported" {
   with_tool(() => {
     expect run_site("{cube_size}{steady_600}start_level 0.89999\ndemand 1500 0").stdout
       .contains("Dry spell  day 1 01:00:00  day 1 01:00:00  <0:00:01    <0.1  undelivered\n")
   })
+}
+
+test "a dry spell too short to show is still in the totals and the verdict" {
+  expected = """
+    Time            Level m  Stored L  Refill L/h  Demand L/h
+    day 1 00:00:00    0.900     900.0       100.0      1000.0  |##################  |
+    day 1 01:00:00    0.000       0.0       100.0         0.0  |                    |
+    day 1 02:00:00    0.100     100.0       100.0         0.0  |##                  |
+
+    Event      Starts          Ends               Lasts  Liters
+    Dry spell  day 1 01:00:00  day 1 01:00:00  <0:00:01    <0.1  undelivered
+
+    Totals               Liters
+    Stored at the start   900.0
+    Flowed in             200.0
+    Delivered            1000.0
+    Spilled                 0.0
+    Stored at the end     100.0
+    Undelivered            <0.1
+    The volume balance holds: it's off by 0.000000 L, and 0.001001 L is allowed.
+
+    The tank doesn't last: it first runs dry on day 1 01:00:00.
+
+    """
+  input = "{cube_size}{steady_100}start_level 0.89999\ndemand 1000 0\n"
+  with_tool(() => { expect run_site(input) == success(expected) })
 }
 
 test "a run that loses water fails with an explanation" {

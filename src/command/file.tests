@@ -1,7 +1,7 @@
 // Which files the command accepts, and what it says of the others.
 import server/scenarios { run_command }
 import ../main { refusal, run_site, success, with_tool }
-import ../samples { cube_size, sloping_300_to_100, steady_300 }
+import ../samples { cube_size, sloping_300_to_100, steady_100, steady_300 }
 
 with scenarios
 
@@ -13,6 +13,54 @@ test "bad input is explained" {
     expect run_command("x") == refusal("\"x\": no such file or folder")
     expect run_site("\nheight 0") == refusal("-, line 2: height can't be 0")
     expect run_site("diameter 1") == refusal("-: height is missing")
+  })
+}
+
+test "a file may have tabs, and lines that end with CR LF" {
+  expected = """
+    Time            Level m  Stored L  Refill L/h  Demand L/h
+    day 1 00:00:00    1.000    1000.0       100.0        40.0  |####################| overflowing
+    day 1 01:00:00    1.000    1000.0       100.0      2100.0  |####################|
+    day 1 02:00:00    0.000       0.0       100.0       100.0  |                    |
+    day 1 03:00:00    0.000       0.0       100.0       300.0  |                    | dry
+    day 1 04:00:00    0.000       0.0       100.0       300.0  |                    | dry
+
+    Event      Starts          Ends              Lasts  Liters
+    Overflow   day 1 00:00:00  day 1 01:00:00  1:00:00    60.0  spilled
+    Dry spell  day 1 01:30:00  day 1 02:00:00  0:30:00  1000.0  undelivered
+    Dry spell  day 1 03:00:00  day 1 04:00:00  1:00:00   200.0  undelivered, and still going when the run ends
+
+    Totals               Liters
+    Stored at the start  1000.0
+    Flowed in             400.0
+    Delivered            1340.0
+    Spilled                60.0
+    Stored at the end       0.0
+    Undelivered          1200.0
+    The volume balance holds: it's off by 0.000000 L, and 0.001002 L is allowed.
+
+    The tank doesn't last: it first runs dry on day 1 01:30:00.
+
+    """
+  plain = "{cube_size}{steady_100}start_level 1\ndemand 40 2100 100 300\n"
+  input = plain.replace(" ", "\t").replace("\n", "\r\n")
+  with_tool(() => { expect run_site(input) == success(expected) })
+}
+
+test "a comment with a lone CR in it gives no report" {
+  input = "{cube_size}{steady_100}start_level 1\ndemand 100  # Friday\rdemand 9000\n"
+  with_tool(() => {
+    expect run_site(input) == refusal(
+      "-, line 8: a comment has an unusual line break in it, so save the file with LF or CR LF "
+        + "line endings"
+    )
+  })
+}
+
+test "a start that isn't on the hour gives no report" {
+  input = "{cube_size}{steady_100}start_level 1\nstart_hour 6.5\ndemand 100\n"
+  with_tool(() => {
+    expect run_site(input) == refusal("-: start_hour must be a whole number from 0 to 23")
   })
 }
 

@@ -258,6 +258,43 @@ test "a tank that no plan can save" {
   })
 }
 
+test "a tank that's dry before the truck can come gets only its booked haul" {
+  expected = """
+    Time            Level m  Stored L  Refill L/h  Demand L/h
+    day 1 23:00:00    0.000       0.0       100.0       300.0  |                    | dry
+    day 2 00:00:00    0.000       0.0       100.0       300.0  |                    | dry
+    day 2 01:00:00    0.000       0.0       100.0       300.0  |                    | dry
+
+    Haul    Arrives         Loads  Liters  Unloaded
+    Booked  day 2 00:30:00      1    60.0      60.0
+
+    Event      Starts          Ends              Lasts  Liters
+    Dry spell  day 1 23:00:00  day 2 00:30:00  1:30:00   300.0  undelivered
+    Dry spell  day 2 00:45:00  day 2 01:00:00  0:15:00    50.0  undelivered, and still going when the run ends
+
+    Totals               Liters
+    Stored at the start     0.0
+    Flowed in             200.0
+    Hauled in              60.0
+    Delivered             250.0
+    Spilled                 0.0
+    Leaked                 10.0
+    Stored at the end       0.0
+    Undelivered           350.0
+    The volume balance holds: it's off by 0.000000 L, and 0.001001 L is allowed.
+
+    The tank doesn't last: it first runs dry on day 1 23:00:00.
+    Even topped up whenever the truck can come, it runs dry on day 1 23:00:00.
+    The truck is taken to come only on the hour, from 08:00 through 17:00.
+
+    """
+  input = "{cube_size}{steady_100}start_level 0\nleak 40\nstart_hour 23\nhours 2.0\n"
+    + "haul 2.0 00:30 60\ndemand 300 300\n"
+  with_tool(() => {
+    expect run_site(input, "--truck 500 --truck-hours 8-17") == success(expected)
+  })
+}
+
 test "a truck that's no use is said to come only on the hour" {
   expected = """
     Time            Level m  Stored L  Refill L/h  Demand L/h
