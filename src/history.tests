@@ -1,5 +1,6 @@
 import random
 import ./samples { cube, haul_line, sloping_1000_to_500, steady_600 }
+import ./site_file
 
 fn lines_for(site: Site, interval_seconds: Int) -> List<Text> {
   var lines = List<Text>()
@@ -22,7 +23,7 @@ test "readings follow the curve, and the last is at the end whatever the interva
 test "the columns line up for large numbers and long runs" {
   text = "diameter 900\nheight 12345\nstart_level 1\nsupply_level 2\nrefill 2 999999999\n"
     + "refill 0 0\ndemand 987654321{" 0".repeat(240)}"
-  rows = lines_for(site.parse(text), 86_400)
+  rows = lines_for(site_file.parse(text), 86_400)
   expect rows[1..].all(row => row.find('|') == rows[0].size + 1)
 }
 

@@ -10,6 +10,7 @@ import ./plan
 import ./report
 import ./simulation
 import ./site
+import ./site_file
 
 // Simulates a campground's water tank, and reports when it runs dry or overflows.
 //
@@ -99,7 +100,7 @@ fn read_site(file: cli.FileOrDash) -> site.Site {
   }
 
   // A stray byte does no harm in a comment, and is refused anywhere else.
-  site.parse(bytes.utf8_lossy()) catch mistake {
+  site_file.parse(bytes.utf8_lossy()) catch mistake {
     line = if mistake.line_number is some(number) { ", line {number}" } else { "" }
     fail Failure { exit: :bad_input, message: "{file.text()}{line}: {mistake.message}" }
   }

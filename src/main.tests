@@ -3,6 +3,7 @@
 import server/scenarios { CommandResult, run_command, start_command }
 import ./real
 import ./samples { cube_size, steady_100, steady_600 }
+import ./site_file
 
 with scenarios
 
@@ -164,7 +165,7 @@ test "a dry spell too short to show is still in the totals and the verdict" {
 }
 
 test "a run that loses water fails with an explanation" {
-  campground = site.parse(busy)
+  campground = site_file.parse(busy)
   var run = simulation.simulate(campground)
   run.legs[3].leg.end_volume = real.whole(499)
   print_report(campground, run, 1h) catch failure {

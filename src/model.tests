@@ -5,7 +5,7 @@ import ./balance
 import ./real { Real }
 import ./samples { haul_line }
 import ./simulation
-import ./site
+import ./site_file
 
 type Case {
   side: F64,
@@ -151,7 +151,7 @@ fn float(number: Real) -> F64 { number.to_fixed(20).to_float() else panic("it's 
 
 fn expect_to_match_model(case: Case) {
   model = case.run()
-  campground = site.parse(case.file())
+  campground = site_file.parse(case.file())
   run = simulation.simulate(campground)
 
   spells = run.spells()

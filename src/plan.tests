@@ -1,5 +1,6 @@
 import random
 import ./samples { cube, haul_line, sloping_1000_to_500, steady_600 }
+import ./site_file
 
 // Describes a plan by the hours of the run and their loads.
 fn plan_for(lines: Str, liters: LoadSize, hours: Hours = all_day) -> Text {
@@ -44,7 +45,7 @@ test "a tank that can't be saved runs dry when a full one would" {
 test "a load for a vast tank is counted by the demand" {
   text = "length 999999999\nwidth 999999999\nheight 999999999\nstart_level 0\nsupply_level 0\n"
     + "refill 0 0\ndemand{" 999999999".repeat(24)}"
-  :order([haul]) = make(site.parse(text), Truck {
+  :order([haul]) = make(site_file.parse(text), Truck {
     liters: 1,
     hours: Hours { first: 0, last: 0 },
   }).advice else panic("there's one order")

@@ -1,6 +1,7 @@
 // The sample tanks and supplies that the tests share, as lines of a site's file.
 import ./real
 import ./site { Haul, Site }
+import ./site_file
 
 // A tank of 1,000 liters and one of 2,000, both 1 m high.
 pub const cube_size = "length 1\nwidth 1\nheight 1\n"
@@ -19,7 +20,7 @@ pub const sloping_1000_to_500 = "supply_level 2\nrefill 0 0\nrefill 2 1000\n"
 pub const weekend_tank = "diameter 2\nheight 1.8\nstart_level 1.5\nsupply_level 3\nstart_hour 12\n"
   + "refill 1 290\nrefill 2 410\nrefill 3 500\n"
 
-pub fn cube(other_lines: Str) -> Site { site.parse("{cube_size}{other_lines}") }
+pub fn cube(other_lines: Str) -> Site { site_file.parse("{cube_size}{other_lines}") }
 
 pub fn haul(minute: Int, liters: Str) -> Haul { Haul { minute, liters: real.literal(liters) } }
 

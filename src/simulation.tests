@@ -1,4 +1,5 @@
 import ./samples { cube, haul, haul_line, sloping_1000_to_500, steady_600 }
+import ./site_file
 
 fn seconds(hours: Real) -> Text {
   hours.mul(real.whole(3600)).to_fixed(3).without_trailing_zeros()
@@ -67,7 +68,7 @@ test "a level that only just creeps to the floor or the rim is timed" {
 test "a huge tank that's drawn down to a drop runs dry when the drop is gone" {
   text = "length 1000\nwidth 100\nheight 9\nstart_level 9\nsupply_level 0\nrefill 0 0\nrefill 1 1\n"
     + "demand 899999999.999999999999 0.000000000003"
-  [spell] = simulate(site.parse(text)).spells() else panic("there's one spell")
+  [spell] = simulate(site_file.parse(text)).spells() else panic("there's one spell")
   expect seconds(spell.start) == "4800"
 }
 

@@ -1,5 +1,6 @@
 import ./real { literal, whole }
 import ./samples { cube, sloping_1000_to_500, steady_600 }
+import ./site_file
 
 fn tank_with(supply: Str) -> Tank { Tank(cube("{supply}start_level 0\ndemand 0")) }
 
@@ -56,7 +57,7 @@ test "the refill at any volume is the table's for that level" (steps: List<(u8, 
     rows.add("refill {F64(head) / 10.0} {rate}\n")
   }
 
-  campground = site.parse(
+  campground = site_file.parse(
     "diameter 0.7\nheight 1\nstart_level 0\ndemand 0\nsupply_level {F64(head) / 10.0}\n"
       + "refill 0 0\nrefill 5 {rate}\n{rows}"
   )
@@ -70,7 +71,7 @@ test "the refill at any volume is the table's for that level" (steps: List<(u8, 
 }
 
 test "the closest rows are still apart in the smallest tank" {
-  speck = site.parse(
+  speck = site_file.parse(
     "diameter 0.000000000001\nheight 0.000000000003\nstart_level 0\ndemand 0\n"
       + "supply_level 0.000000000003\nrefill 0.000000000001 1\nrefill 0.000000000002 5\n"
       + "refill 0.000000000003 6\nrefill 0 0"
