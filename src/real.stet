@@ -104,6 +104,17 @@ pub fn Real.round(self) -> Int {
   quotient(@units, scale, :half_up).to_int() else panic("only times and counts are rounded")
 }
 
+// Returns none if the number has a fraction.
+pub fn Real.to_whole(self) -> Int? {
+  claim match result {
+    some(number) => number * one.value() == @value()
+    none => @value() % one.value() != 0
+  }
+
+  nearest = @round()
+  if @sub(whole(nearest)).is_zero() { nearest } else { none }
+}
+
 // Rounds to the given number of decimal places, as in "-1234.50".
 pub fn Real.to_fixed(self, shown: Size) -> Text {
   require 1 <= shown <= places

@@ -10,6 +10,8 @@ expect zero.sub(literal("0.004")).to_fixed(2) == "0.00"
 expect "{literal("2.50")} {whole(300)} {zero}" == "2.5 300 0"
 expect literal("2.5").round() == 3
 expect literal("2.499").round() == 2
+expect literal("2.0").to_whole() == 2
+expect literal("2.000000000001").to_whole() is none
 
 test "only digits and one point make a number" {
   expect parse(each("", ".", "-1", "+1", "1e3", "1,000", "1.2.3", " 1", "nan")) is none

@@ -112,19 +112,20 @@ fn parse_number(word: Str) -> Real {
 fn parse_booking(line_number: Int, values: [Str]) -> Booking {
   [day_word, time, liters_word] = values
     else fail Mistake { message: "haul needs a day, a time and liters, as in haul 2 17:30 3000" }
-  day = parse_number(day_word)
-  if day.is_zero() or real.whole(day.round()) != day {
-    fail Mistake { message: "a haul's day must be a whole number, and at least 1" }
-  }
-
+  day = parse_day(day_word)
   minute_of_day = parse_time_of_day(time) else fail Mistake {
     message: "expected a time as HH:MM, from 00:00 to 23:59, but found \"{time}\"",
   }
 
   liters = parse_number(liters_word)
   if liters.is_zero() { fail Mistake { message: "a haul's liters can't be 0" } }
-  clock_minute = (day.round() - 1) * 24 * minutes_per_hour + minute_of_day
+  clock_minute = (day - 1) * 24 * minutes_per_hour + minute_of_day
   Booking { line_number, clock_minute, liters }
+}
+
+fn parse_day(word: Str) -> Int {
+  if parse_number(word).to_whole() is some(day) and day >= 1 { return day }
+  fail Mistake { message: "a haul's day must be a whole number, and at least 1" }
 }
 
 // Returns the minutes since midnight.
@@ -176,8 +177,8 @@ fn Draft.footprint(self) -> Footprint {
 }
 
 fn Draft.start_hour(self) -> HourOfDay {
-  hour = @settings.get(:start_hour) else return 0
-  if HourOfDay.of(hour.round()) is some(whole) and real.whole(whole) == hour { return whole }
+  given = @settings.get(:start_hour) else return 0
+  if given.to_whole() is some(whole) and HourOfDay.of(whole) is some(hour) { return hour }
   fail Mistake { message: "start_hour must be a whole number from 0 to 23" }
 }
 
@@ -191,12 +192,8 @@ fn Draft.check_hours(self) {
   claim succeeds == @hours_match(@demand)
 
   given = @settings.get(:hours) else return
-  hours = given.round()
-  proof real.whole(hours).equals_by_value(given)
-  if real.whole(hours) != given {
-    fail Mistake { message: "hours must be a whole number, and at least 1" }
-  }
-
+  hours = given.to_whole()
+    else fail Mistake { message: "hours must be a whole number, and at least 1" }
   if hours != @demand.size {
     numbers = if @demand.size == 1 { "number" } else { "numbers" }
     fail Mistake { message: "hours is {hours}, but demand has {@demand.size} {numbers}" }
