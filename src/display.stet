@@ -18,6 +18,9 @@ pub fn clock(site: Site, seconds: Int) -> Text {
   "day {hours / 24 + 1} {(hours % 24).zero_pad(2)}:{minutes_and_seconds(total)}"
 }
 
+// What the clock says this many hours into the run, to the nearest second.
+pub fn clock_after(site: Site, hours: Real) -> Text { clock(site, nearest_second(hours)) }
+
 // As in "26:05:00".
 pub fn duration(seconds: Int) -> Text {
   "{seconds / seconds_per_hour}:{minutes_and_seconds(seconds)}"

@@ -17,7 +17,7 @@ pub fn haul_table(site: Site, arrivals: [Arrival]) -> Text {
 
     rows.push([
       source,
-      display.clock(site, display.nearest_second(haul.time())),
+      display.clock_after(site, haul.time()),
       "{loads}",
       haul.liters.to_fixed(1),
       unloaded.to_fixed(1),
@@ -80,7 +80,7 @@ pub fn explain_imbalance(site: Site, imbalance: Imbalance) -> Text {
     ", {spilled} and {ledger.leaked.to_fixed(6)} L leaked"
   }
 
-  "the volume balance failed by {display.clock(site, display.nearest_second(imbalance.hours))}: "
+  "the volume balance failed by {display.clock_after(site, imbalance.hours)}: "
     + "{ledger.water_in().to_fixed(6)} L in, less {ledger.delivered.to_fixed(6)} L delivered"
     + "{losses}, is {ledger.net_inflow().to_fixed(6)} L, but storage "
     + "changed by {ledger.storage_change().to_fixed(6)} L, so {drift(ledger)}. "
@@ -108,7 +108,7 @@ pub fn verdict(site: Site, spells: [Spell], truck_plan: Plan? = none) -> Text {
     return "The tank lasts if you order {loads} {noun}.\n{notes}"
   }
 
-  when = display.clock(site, display.nearest_second(first.start))
+  when = display.clock_after(site, first.start)
   "The tank doesn't last: it first runs dry on {when}.\n{notes}"
 }
 
@@ -124,7 +124,7 @@ fn plan_notes(site: Site, made: Plan) -> Text {
 }
 
 fn even_topped_up(site: Site, runs_dry: Real) -> Text {
-  when = display.clock(site, display.nearest_second(runs_dry))
+  when = display.clock_after(site, runs_dry)
   "Even topped up whenever the truck can come, it runs dry on {when}.\n"
 }
 
