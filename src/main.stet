@@ -78,13 +78,14 @@ type Failure { exit: Exit, message: Text }
 claim before io.with_stdout(_) { balance.audit returned _ }
 claim never uses Stdout except [io.with_stdout, cli.read, cli.report]
 
-// What's reported is a run of the site that was read, with nothing added but a plan's loads.
-claim before print_report(campground, run, _, _) {
+// What's reported is a run of the site that was read, with the loads that the report's plan orders
+// and nothing else added.
+claim before print_report(campground, run, _, shown) {
   run.is_of(campground) and any read_site(_) returned as_read {
-    campground == as_read or any plan.make(planned_for, _) returned made {
-      planned_for == as_read
-        and made.advice is :order(hauls)
-        and campground.adds_hauls(as_read, hauls)
+    if shown is some(made) and made.advice is :order(hauls) {
+      plan.make(as_read, _) returned made and campground.adds_hauls(as_read, hauls)
+    } else {
+      campground == as_read
     }
   }
 }

@@ -29,7 +29,7 @@ fn parse_hour(digits: Str) -> HourOfDay? { HourOfDay.of(try digits.parse_digits(
 
 pub const all_day = Hours { first: 0, last: 23 }
 
-pub data Truck { liters: LoadSize, hours: Hours = all_day }
+pub data Truck { liters: LoadSize, hours: Hours }
 
 // Going round the clock from the truck's first hour, this hour of the run comes by its last.
 pub spec fn Truck.has_chance(self, site: Site, hour: Int) -> Bool {
@@ -44,8 +44,10 @@ fn Truck.can_come(self, site: Site, hour: Int) -> Bool {
   if first <= last { first <= time <= last } else { time >= first or time <= last }
 }
 
-// The loads to order, or else when the tank runs dry even if it's filled at every chance.
-pub type Advice = order(List<Haul>) | hopeless(Real)
+pub type Advice =
+  | not_needed
+  | order(List<Haul>)
+  | hopeless(Real)  // When the tank runs dry even if it's filled at every chance.
 
 // The advice holds only for a truck that comes in these hours, so the two are kept together.
 pub data Plan { advice: Advice, hours: Hours }
@@ -63,7 +65,7 @@ pub spec fn Truck.can_bring(self, site: Site, haul: Haul) -> Bool {
 pub fn make(site: Site, truck: Truck) -> Plan {
   claim result.hours == truck.hours
   claim if result.advice is :order(hauls) {
-    every haul in hauls { truck.can_bring(site, haul) }
+    not hauls.is_empty() and every haul in hauls { truck.can_bring(site, haul) }
   }
 
   simulator = Simulator(site)
@@ -93,7 +95,7 @@ pub fn make(site: Site, truck: Truck) -> Plan {
     hour = end
   }
 
-  Plan { advice: :order(hauls), hours: truck.hours }
+  Plan { advice: if hauls.is_empty() { :not_needed } else { :order(hauls) }, hours: truck.hours }
 }
 
 fn Truck.liters_in(self, loads: Int) -> Real { real.whole(loads * @liters) }

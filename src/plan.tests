@@ -5,13 +5,14 @@ import ./site_file
 // Describes a plan by the hours of the run and their loads.
 fn plan_for(lines: Str, liters: LoadSize, hours: Hours = all_day) -> Text {
   match make(cube("{steady_600}{lines}"), Truck { liters, hours }).advice {
+    :not_needed => "not needed"
     :order(hauls) => hauls.map(haul => "{haul.minute / 60}: {haul.planned_loads()}").join(", ")
     :hopeless(time) => "dry at {time}"
   }
 }
 
 test "a load is put off until it's needed, and a tie is enough" {
-  expect plan_for("start_level 0.5\ndemand 900 800", 100) == ""
+  expect plan_for("start_level 0.5\ndemand 900 800", 100) == "not needed"
   expect plan_for("start_level 0.5\ndemand 900 900 900", 100) == "1: 1, 2: 3"
   expect plan_for("start_level 0.5\ndemand 900 900.000000000001 900", 100) == "1: 2, 2: 3"
   expect plan_for("start_level 0\ndemand 1600 1600", 1) == "0: 1000, 1: 1000"
@@ -63,7 +64,7 @@ test "a plan makes up for the leak, even if that's more than the demand" {
 }
 
 test "no load is ordered just to feed the leak" {
-  expect plan_for("leak 900\nstart_level 0.1\ndemand 600 0 500", 100) == ""
+  expect plan_for("leak 900\nstart_level 0.1\ndemand 600 0 500", 100) == "not needed"
   expect plan_for("leak 900\nstart_level 0.1\ndemand 600 0 601", 100) == "2: 10"
 }
 
@@ -112,12 +113,13 @@ fn Case.can_last(self, booked: List<Int>, spare: Int) -> Bool {
 fn expect_the_best_plan(case: Case) {
   topped_up = case.first_dry(case.chances, 1000)
   match make(cube(case.text), case.truck).advice {
+    :not_needed => expect topped_up is none and case.first_dry([], case.truck.liters) is none
     :hopeless(time) => expect topped_up == time
     :order(hauls) => {
       hours = hauls.flat_map(haul => List.filled(haul.planned_loads(), haul.minute / 60))
       expect topped_up is none and hours.all(hour => case.chances.has(hour))
       expect case.first_dry(hours, case.truck.liters) is none
-      expect hours.is_empty() or not case.can_last([], hours.size - 1)
+      expect not case.can_last([], hours.size - 1)
     }
   }
 }

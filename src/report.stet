@@ -5,7 +5,7 @@ import ./display
 import ./plan { Hours, Plan }
 import ./real { Real }
 import ./simulation { Arrival, Spell }
-import ./site { Site }
+import ./site { Haul, Site }
 
 pub fn haul_table(site: Site, arrivals: [Arrival]) -> Text {
   var rows: List<List<Text>> = [["Haul", "Arrives", "Loads", "Liters", "Unloaded"]]
@@ -101,15 +101,21 @@ pub fn verdict(site: Site, spells: [Spell], truck_plan: Plan? = none) -> Text {
   claim says_it_lasts(result) == not simulation.has_dry_spell(spells)
 
   notes = if truck_plan is some(made) { plan_notes(site, made) } else { "" }
-  first = spells.first_where(spell => spell.state == :dry) else {
-    loads = site.hauls.sum(haul => haul.planned_loads())
-    if loads == 0 { return "The tank lasts: all of the demand is met.\n" }
-    noun = if loads == 1 { "load" } else { "loads" }
-    return "The tank lasts if you order {loads} {noun}.\n{notes}"
+  if spells.first_where(spell => spell.state == :dry) is some(first) {
+    when = display.clock_after(site, first.start)
+    return "The tank doesn't last: it first runs dry on {when}.\n{notes}"
   }
 
-  when = display.clock_after(site, first.start)
-  "The tank doesn't last: it first runs dry on {when}.\n{notes}"
+  if truck_plan is some(made) and made.advice is :order(hauls) {
+    return "The tank lasts if you order {load_count(hauls)}.\n{notes}"
+  }
+
+  "The tank lasts: all of the demand is met.\n"
+}
+
+fn load_count(hauls: [Haul]) -> Text {
+  loads = hauls.sum(haul => haul.planned_loads())
+  if loads == 1 { "1 load" } else { "{loads} loads" }
 }
 
 const no_margin =
@@ -117,7 +123,7 @@ const no_margin =
 
 fn plan_notes(site: Site, made: Plan) -> Text {
   match made.advice {
-    :order([]) => ""
+    :not_needed => ""
     :order(_) => truck_hours(made.hours) + no_margin
     :hopeless(time) => even_topped_up(site, time) + truck_hours(made.hours)
   }
