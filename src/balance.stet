@@ -1,8 +1,8 @@
 // Adds up a run's water, and checks that none of it appears or vanishes.
+import ./leg { Leg }
 import ./real { Real, literal }
 import ./simulation { Arrival, Run, TimedLeg }
 import ./site { Site }
-import ./tank { Leg }
 
 // Totals since the start, in liters.
 pub data Ledger {

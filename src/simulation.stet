@@ -1,7 +1,8 @@
 // Runs a site through its hours of demand. Times are in hours since the start.
+import ./leg { Leg, State }
 import ./real { Real }
 import ./site { Haul, Site, minutes_per_hour }
-import ./tank { Leg, State, Tank }
+import ./tank { Tank }
 
 // A haul, and the liters of it that went into the tank.
 pub data Arrival { haul: Haul, unloaded: Real }
