@@ -2,9 +2,8 @@
 // change its events.
 import ./display
 import ./real { Real }
-import ./simulation { Run }
+import ./simulation { Reading, Run }
 import ./site { Site }
-import ./tank { Tank }
 
 const gauge_width = 20
 const headings = ["Level m", "Stored L", "Refill L/h", "Demand L/h"]
@@ -15,23 +14,20 @@ pub fn write_table<E>(site: Site, run: Run, interval_seconds: Int, write: fn(Str
   require interval_seconds > 0
 
   end = site.demand.size * display.seconds_per_hour
-  tank = Tank(site)
   layout = Layout(site, end)
   write("{layout.line("Time", headings.map(heading => Text(heading)))}\n")
-  for seconds in 0..end by interval_seconds { write(reading(site, tank, run, layout, seconds)) }
-  write(reading(site, tank, run, layout, end))
+  for seconds in 0..end by interval_seconds {
+    hours = real.whole(seconds).div_int(display.seconds_per_hour)
+    write(reading_line(site, layout, seconds, run.reading_at(hours)))
+  }
+
+  write(reading_line(site, layout, end, run.last_reading()))
 }
 
-fn reading(site: Site, tank: Tank, run: Run, layout: Layout, seconds: Int) -> Text {
-  hours = real.whole(seconds).div_int(display.seconds_per_hour)
-  simulation.TimedLeg { start, leg, .. } = run.leg_at(hours)
-  volume = leg.volume_after(hours.sub(start))
+fn reading_line(site: Site, layout: Layout, seconds: Int, reading: Reading) -> Text {
+  Reading { volume, demand, state } = reading
   level = site.level_at(volume)
-  numbers = cells(level, volume, site.refill_at(level), leg.demand)
-
-  // If no spell is under way, one may be starting just now, unless this is the run's end.
-  may_start = leg.state == :normal and seconds < site.demand.size * display.seconds_per_hour
-  state = if may_start { tank.state_at(volume, leg.demand) } else { leg.state }
+  numbers = cells(level, volume, site.refill_at(level), demand)
   label = if state == :normal { "" } else { " {state.name}" }
   "{layout.line(display.clock(site, seconds), numbers)}  {gauge(level, site.height)}{label}\n"
 }

@@ -20,7 +20,10 @@ pub data Spell {
   last_leg: ProofOnly<Int>,
 }
 
-pub data Run { legs: List<TimedLeg> }
+pub data Run { tank: Tank, legs: List<TimedLeg> }
+
+// How things stand at one moment of a run.
+pub data Reading { volume: Real, demand: Real, state: State }
 
 pub spec fn TimedLeg.end(self) -> Int { @start.value() + @leg.hours.value() }
 
@@ -167,7 +170,9 @@ fn unload_due(tank: Tank, hauls: [Haul], now: Real, edit volume: Real) -> List<A
 pub fn simulate(site: Site) -> Run {
   claim result.is_of(site)
 
-  Run { legs: Simulator(site).run_hours(0, site.demand.size, site.start_volume()) }
+  simulator = Simulator(site)
+  legs = simulator.run_hours(0, site.demand.size, site.start_volume())
+  Run { tank: simulator.tank, legs }
 }
 
 pub type Simulator { pub readonly site: read Site, pub readonly tank: Tank }
@@ -297,6 +302,21 @@ pub fn Run.leg_at(self, hours: Real) -> read TimedLeg {
   }
 
   @legs[@legs.partition_point(timed => not hours.is_below(timed.start)) - 1]
+}
+
+// The reading has the state from this time on. A leg's end may be rounded to a hair after the tank
+// reaches the floor or the rim, so that's found from the volume, and not from the leg.
+pub fn Run.reading_at(self, hours: Real) -> Reading {
+  TimedLeg { start, leg, .. } = @leg_at(hours)
+  volume = leg.volume_after(hours.sub(start))
+  state = @tank.state_at(@tank.snap_to_limit(volume), leg.demand)
+  Reading { volume, demand: leg.demand, state }
+}
+
+// No spell starts at the run's end, so this has the state up to then.
+pub fn Run.last_reading(self) -> Reading {
+  leg = @legs[@legs.size - 1].leg
+  Reading { volume: leg.volume_after(leg.hours), demand: leg.demand, state: leg.state }
 }
 
 // The spell is a series of dry legs or of overflowing ones, with their times and their losses. The

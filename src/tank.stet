@@ -95,6 +95,26 @@ pub fn Tank.what_fits(self, volume: Real, liters: Real) -> Real {
   if liters.add(@slack).is_below(room) { liters } else { room }
 }
 
+fn Tank.is_tie(self, volume: Real, other: Real) -> Bool {
+  not @slack.is_below(volume.sub(other).abs())
+}
+
+// Moves a volume that's within the slack of the floor or the rim onto it.
+pub fn Tank.snap_to_limit(self, volume: Real) -> Real {
+  if @is_tie(volume, real.zero) { return real.zero }
+  capacity = @capacity()
+  if @is_tie(volume, capacity) { capacity } else { volume }
+}
+
+// The state from now on, for a tank that holds exactly `volume`.
+pub fn Tank.state_at(self, volume: Real, demand: Real) -> State {
+  empty = @points[0]
+  full = @points[@points.size - 1]
+  if volume.is_zero() and empty.refill.is_below(demand) { return :dry }
+  is_full = not volume.is_below(full.volume)
+  if is_full and demand.add(@leak).is_below(full.refill) { :overflowing } else { :normal }
+}
+
 // An empty tank has nothing of its own to lose, and campers get what's flowing in. So only what
 // they leave of the refill can leak away.
 fn Tank.leak_at(self, volume: Real, refill: Real, demand: Real) -> Real {
@@ -114,14 +134,7 @@ pub fn Tank.next_leg(self, volume: Real, demand: Real, hours_left: Real) -> Leg 
   leak = @leak_at(volume, start_refill, demand)
   outflow = demand.add(leak)
   net = start_refill.sub(outflow)
-  state: State = if net.sign() < 0 and volume.is_zero() {
-    :dry
-  } else if net.sign() > 0 and not volume.is_below(@capacity()) {
-    :overflowing
-  } else {
-    :normal
-  }
-
+  state = @state_at(volume, demand)
   still = Leg {
     state,
     hours: hours_left,
@@ -141,10 +154,7 @@ pub fn Tank.next_leg(self, volume: Real, demand: Real, hours_left: Real) -> Leg 
   decay = lower.refill.sub(upper.refill).div(upper.volume.sub(lower.volume))
   gap = target.volume.sub(volume)
   gained = gain(net, decay, hours_left)
-  if not @slack.is_below(gap.sub(gained).abs()) {
-    return Leg { ..still, end_volume: target.volume, decay }
-  }
-
+  if @is_tie(gained, gap) { return Leg { ..still, end_volume: target.volume, decay } }
   if not gap.abs().is_below(gained.abs()) {
     return Leg { ..still, end_volume: between(volume.add(gained), volume, target.volume), decay }
   }
@@ -160,14 +170,4 @@ pub fn Tank.next_leg(self, volume: Real, demand: Real, hours_left: Real) -> Leg 
   }
 
   Leg { ..still, hours: between(hours, real.zero, hours_left), end_volume: target.volume, decay }
-}
-
-// The state from now on, for a tank that holds `volume`. A leg's end may be rounded to a hair after
-// the tank reaches the floor or the rim, so one that's within the slack of either is there already.
-pub fn Tank.state_at(self, volume: Real, demand: Real) -> State {
-  empty = @points[0]
-  full = @points[@points.size - 1]
-  if not @slack.is_below(volume) and empty.refill.is_below(demand) { return :dry }
-  is_full = not volume.add(@slack).is_below(full.volume)
-  if is_full and demand.add(@leak).is_below(full.refill) { :overflowing } else { :normal }
 }
