@@ -131,43 +131,57 @@ pub fn Tank.next_leg(self, volume: Real, demand: Real, hours_left: Real) -> Leg 
   claim result.hours.value() <= hours_left.value()
 
   start_refill = @refill_at(volume)
-  leak = @leak_at(volume, start_refill, demand)
-  outflow = demand.add(leak)
-  net = start_refill.sub(outflow)
-  state = @state_at(volume, demand)
   still = Leg {
-    state,
+    state: @state_at(volume, demand),
     hours: hours_left,
     demand,
-    leak,
+    leak: @leak_at(volume, start_refill, demand),
     start_refill,
     start_volume: volume,
     end_volume: volume,
     decay: real.zero,
   }
 
-  if state != :normal or net.is_zero() { return still }
+  net = still.net()
+  if still.state != :normal or net.is_zero() { return still }
 
+  course = @course_from(volume, net, outflow: demand.add(still.leak))
+  (hours, end_volume) = @follow(course, hours_left)
+  Leg { ..still, hours, end_volume, decay: course.decay }
+}
+
+// The way from a volume to the next point's, with the net flow at each. Its `decay` is a leg's.
+type Course { start: Real, target: Real, net: Real, target_net: Real, decay: Real }
+
+fn Tank.course_from(self, volume: Real, net: Real, outflow: Real) -> Course {
   is_rising = net.sign() > 0
   (lower, upper) = @points_around(volume, is_rising)
   target = if is_rising { upper } else { lower }
-  decay = lower.refill.sub(upper.refill).div(upper.volume.sub(lower.volume))
-  gap = target.volume.sub(volume)
+  Course {
+    start: volume,
+    target: target.volume,
+    net,
+    target_net: target.refill.sub(outflow),
+    decay: lower.refill.sub(upper.refill).div(upper.volume.sub(lower.volume)),
+  }
+}
+
+// Goes as far along the course as the time allows. Returns the hours taken and the volume reached.
+fn Tank.follow(self, course: Course, hours_left: Real) -> (Real, Real) {
+  Course { start, target, net, decay, .. } = course
+  gap = target.sub(start)
   gained = gain(net, decay, hours_left)
-  if @is_tie(gained, gap) { return Leg { ..still, end_volume: target.volume, decay } }
+  if @is_tie(gained, gap) { return (hours_left, target) }
   if not gap.abs().is_below(gained.abs()) {
-    return Leg { ..still, end_volume: between(volume.add(gained), volume, target.volume), decay }
+    return (hours_left, between(start.add(gained), start, target))
   }
 
   // If the net flow dies out at the target, only rounding got the volume there, in no set time.
-  target_net = target.refill.sub(outflow)
-  hours = if target_net.sign() != net.sign() {
-    hours_left
-  } else if decay.is_zero() {
-    gap.div(net)
-  } else {
-    net.div(target_net).ln().div(decay)
-  }
+  if course.target_net.sign() != net.sign() { return (hours_left, target) }
+  (between(course.hours_to_target(), real.zero, hours_left), target)
+}
 
-  Leg { ..still, hours: between(hours, real.zero, hours_left), end_volume: target.volume, decay }
+fn Course.hours_to_target(self) -> Real {
+  if @decay.is_zero() { return @target.sub(@start).div(@net) }
+  @net.div(@target_net).ln().div(@decay)
 }
