@@ -30,6 +30,14 @@ pub fn Haul.time(self) -> Real {
   real.whole(@minute).div_int(minutes_per_hour)
 }
 
+// Three minutes are just 0.05 hours, so any multiple of them has an exact decimal. A minute or two
+// more adds 0.01666... or 0.03333..., which has none.
+pub fn Haul.has_rounded_time(self) -> Bool {
+  claim result == (@true_time() * 60 != @minute * real.one.value())
+
+  @minute % 3 != 0
+}
+
 // Lengths are in meters, and levels are measured up from the tank's floor.
 pub data Site {
   footprint: Footprint,

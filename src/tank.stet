@@ -54,7 +54,7 @@ pub fn Tank.new(site: Site) -> Tank {
     points.push(Point { volume: site.volume_at(level), refill })
   }
 
-  has_rounded_times = site.hauls.any(haul => haul.minute % 3 != 0)
+  has_rounded_times = site.hauls.any(haul => haul.has_rounded_time())
   Tank { points, slack: if has_rounded_times { speck } else { real.zero }, leak: site.leak }
 }
 
