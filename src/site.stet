@@ -35,6 +35,7 @@ pub fn Haul.time(self) -> Real {
 pub fn Haul.has_rounded_time(self) -> Bool {
   claim result == (@true_time() * 60 != @minute * real.one.value())
 
+  prove real.one.value() % 60 == 40
   @minute % 3 != 0
 }
 
