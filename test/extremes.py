@@ -14,6 +14,7 @@ from decimal import Decimal, getcontext
 
 getcontext().prec = 250
 ZERO, TINY, LARGEST = Decimal(0), Decimal("1e-12"), Decimal("999999999.999999999999")
+PRINTED_TIME = r"day \d+ \d\d:\d\d:\d\d"
 
 
 def pi():
@@ -121,19 +122,19 @@ def random_leak(rng, rows, demands):
     return leak, [allowed(demand - rng.choice([ZERO, leak])) for demand in demands]
 
 
-def clock(minute):
+def haul_time(minute):
     return f"{minute // 1440 + 1} {minute // 60 % 24:02}:{minute % 60:02}"
 
 
+def seconds_at(printed_time):
+    day, hour, minute, second = map(int, re.findall(r"\d+", printed_time))
+    return (((day - 1) * 24 + hour) * 60 + minute) * 60 + second
+
+
 def printed_spells(report):
-    clock = r"day (\d+) (\d\d):(\d\d):(\d\d)"
-    line = rf"^(Dry spell|Overflow) +{clock} +{clock} +\S+ +<?([\d.]+)"
-    for name, *parts, liters in re.findall(line, report, re.MULTILINE):
-        start, end = (
-            (((int(day) - 1) * 24 + int(hour)) * 60 + int(minute)) * 60 + int(second)
-            for day, hour, minute, second in (parts[:4], parts[4:])
-        )
-        yield name, start, end, Decimal(liters)
+    line = rf"^(Dry spell|Overflow) +({PRINTED_TIME}) +({PRINTED_TIME}) +\S+ +<?([\d.]+)"
+    for name, start, end, liters in re.findall(line, report, re.MULTILINE):
+        yield name, seconds_at(start), seconds_at(end), Decimal(liters)
 
 
 def footprints(side):
@@ -168,7 +169,7 @@ def check_hauls(report, hauls, unloaded):
     printed = re.findall(r"^Booked +day (\d+ \S+):00 +1 +(\S+) +(\S+)$", report, re.MULTILINE)
     assert len(printed) == len(hauls)
     for row, (minute, liters), fitted in zip(printed, sorted(hauls, key=lambda h: h[0]), unloaded):
-        assert row[0] == clock(minute)
+        assert row[0] == haul_time(minute)
         assert abs(Decimal(row[1]) - liters) <= Decimal("0.0501")
         assert abs(Decimal(row[2]) - fitted) <= Decimal("0.0501")
 
@@ -213,7 +214,7 @@ def report_for(text, *options):
 
 
 def haul_lines(hauls):
-    return "".join(f"haul {clock(minute)} {liters:f}\n" for minute, liters in hauls)
+    return "".join(f"haul {haul_time(minute)} {liters:f}\n" for minute, liters in hauls)
 
 
 def check_report(text, site, hauls):
@@ -268,16 +269,14 @@ def check_plan(text, site, booked, size, first, last):
     if topped_up.is_finite():
         plain, rest = report.split("Even topped up whenever the truck can come, it runs dry on ")
         when, last_line = rest.split("\n", 1)
-        day, hour, minute, second = map(int, re.findall(r"\d+", when))
-        seconds = (((day - 1) * 24 + hour) * 60 + minute) * 60 + second
         assert plain == report_for(text), context
-        assert abs(seconds - topped_up * 3600) <= Decimal("0.501"), context
+        assert abs(seconds_at(when) - topped_up * 3600) <= Decimal("0.501"), context
         assert last_line == hours_line(shift), context
         return "hopeless"
 
     hauls, total = list(booked), 0
-    for day, hour, loads in re.findall(r"^Planned +day (\d+) (\d+):00:00 +(\d+)", report, re.M):
-        hour, loads = (int(day) - 1) * 24 + int(hour), int(loads)
+    for when, loads in re.findall(r"^Planned +(day \d+ \d+:00:00) +(\d+)", report, re.MULTILINE):
+        hour, loads = seconds_at(when) // 3600, int(loads)
         next_chance = (chances + [len(demands)])[chances.index(hour) + 1]
         one_fewer = hauls + [(60 * hour, Decimal((loads - 1) * size))]
         assert hour <= first_dry(site, one_fewer) < next_chance, context
