@@ -10,11 +10,71 @@ import random
 import re
 import subprocess
 from collections import Counter
+from dataclasses import dataclass, replace
 from decimal import Decimal, getcontext
+from typing import NamedTuple
 
 getcontext().prec = 250
 ZERO, TINY, LARGEST = Decimal(0), Decimal("1e-12"), Decimal("999999999.999999999999")
 PRINTED_TIME = r"day \d+ \d\d:\d\d:\d\d"
+
+
+class Haul(NamedTuple):
+    minute: int
+    liters: Decimal
+
+
+class Row(NamedTuple):
+    head: Decimal
+    rate: Decimal
+
+
+@dataclass(frozen=True)
+class Site:
+    footprint: str  # The file's lines for the tank's shape.
+    area: Decimal  # In liters per meter.
+    height: Decimal
+    start_level: Decimal
+    supply_level: Decimal
+    rows: list[Row]
+    demands: list[Decimal]
+    leak: Decimal = ZERO
+    hauls: tuple[Haul, ...] = ()
+
+    @property
+    def capacity(self):
+        return self.area * self.height
+
+    def refill_at(self, level):
+        return refill(self.rows, self.supply_level - level)
+
+    def with_hauls(self, more):
+        return replace(self, hauls=(*self.hauls, *more))
+
+    def file(self):
+        return (
+            f"{self.footprint}height {self.height:f}\n"
+            + f"start_level {self.start_level:f}\nsupply_level {self.supply_level:f}\n"
+            + f"demand {' '.join(f'{each:f}' for each in self.demands)}\n"
+            + "".join(f"refill {head:f} {rate:f}\n" for head, rate in self.rows)
+            + (f"leak {self.leak:f}\n" if self.leak else "")
+            + "".join(f"haul {haul_time(minute)} {liters:f}\n" for minute, liters in self.hauls)
+        )
+
+
+@dataclass(frozen=True)
+class Truck:
+    liters: int
+    first_hour: int
+    last_hour: int
+
+
+@dataclass(frozen=True)
+class Case:
+    """One run of the program. With a truck its plan is checked, and otherwise its report."""
+
+    site: Site
+    truck: "Truck | None" = None
 
 
 def pi():
@@ -34,24 +94,27 @@ def refill(rows, head):
     raise AssertionError(f"the rows don't cover a head of {head}")
 
 
-def true_run(area, height, level, supply, rows, leak, demands, hauls=()):
+def true_run(site):
     """Returns the spells, each hour's level, what each haul unloads and the liters that leak.
 
-    A spell is [name, start, end, liters], in hours. A haul is (minute, liters).
+    A spell is [name, start, end, liters], in hours.
     """
-    corners = {ZERO, height} | {supply - head for head, _ in rows}
+    area, height, leak = site.area, site.height, site.leak
+    corners = {ZERO, height} | {site.supply_level - row.head for row in site.rows}
+    level = site.start_level
     spells, levels, unloaded, leaked = [], [], [], ZERO
-    stops = sorted({*range(0, 60 * len(demands) + 1, 60), *(minute for minute, _ in hauls)})
+    on_the_hour = range(0, 60 * len(site.demands) + 1, 60)
+    stops = sorted({*on_the_hour, *(haul.minute for haul in site.hauls)})
     for stop, next_stop in zip(stops, stops[1:]):
-        for liters in (liters for minute, liters in hauls if minute == stop):
+        for liters in (haul.liters for haul in site.hauls if haul.minute == stop):
             before, level = level, min(level + liters / area, height)
             unloaded.append((level - before) * area)
         if stop % 60 == 0:
             levels.append(level)
-        now, end, demand = Decimal(stop) / 60, Decimal(next_stop) / 60, demands[stop // 60]
+        now, end, demand = Decimal(stop) / 60, Decimal(next_stop) / 60, site.demands[stop // 60]
         leaked += leak * (end - now)
         while now < end:
-            net = refill(rows, supply - level) - demand - leak
+            net = site.refill_at(level) - demand - leak
             if level == 0 and net < 0:
                 # The leak goes short before the campers do.
                 leaked -= min(leak, -net) * (end - now)
@@ -67,7 +130,7 @@ def true_run(area, height, level, supply, rows, leak, demands, hauls=()):
                 break
             ahead = (corner for corner in corners if (corner - level) * net > 0)
             corner = min(ahead, key=lambda each: abs(each - level))
-            net_there = refill(rows, supply - corner) - demand - leak
+            net_there = site.refill_at(corner) - demand - leak
             if net_there == net:
                 needed = (corner - level) * area / net
                 later = level + net * (end - now) / area
@@ -87,7 +150,19 @@ def allowed(number):
     return min(max(number, ZERO), LARGEST).quantize(TINY)
 
 
-def random_site(rng):
+def footprints(side):
+    """Returns a square, an oblong and a round tank's lines, each with its liters per meter."""
+    width = max(allowed(side / 3), TINY)
+    return [
+        (f"length {side:f}\nwidth {side:f}\n", side * side * 1000),
+        (f"length {side:f}\nwidth {width:f}\n", side * width * 1000),
+        (f"diameter {side:f}\n", pi() * side * side * 250),
+    ]
+
+
+def random_sites(rng):
+    """Returns three sites that differ only in their footprints."""
+
     def around(exponent):
         return max(allowed(Decimal(10) ** Decimal(exponent + rng.uniform(-1, 1))), TINY)
 
@@ -96,30 +171,79 @@ def random_site(rng):
     side, height = around(side_size), around(height_size)
     supply = allowed(height * rng.choice([1, 2, Decimal("0.7"), Decimal("1.3")]))
     heads = sorted({max(supply, TINY)} | {around(height_size) for _ in range(rng.randint(0, 4))})
-    rows = list(zip(heads, sorted(around(rate_size) for _ in heads)))
+    rows = list(map(Row, heads, sorted(around(rate_size) for _ in heads)))
     if heads[0] > max(supply - height, ZERO):
-        rows.insert(0, (ZERO, ZERO))
+        rows.insert(0, Row(ZERO, ZERO))
     rates = [refill(rows, supply), refill(rows, supply - height), ZERO, around(rate_size)]
     demands = []
     for _ in range(5):
         demands += [allowed(rng.choice(rates) + TINY * rng.randint(-1, 1))] * rng.randint(1, 5)
-    return side, height, allowed(height * rng.randint(0, 3) / 3), supply, rows, demands
-
-
-def random_hauls(rng, capacity, demands):
-    """Returns hauls in no order, from a drop to more than the tank holds."""
-    sizes = [capacity, capacity / 7, max(demands) / 3, TINY]
+    start_level = allowed(height * rng.randint(0, 3) / 3)
     return [
-        (rng.randrange(0, 60 * len(demands), rng.choice([1, 20, 60])), max(allowed(size), TINY))
-        for size in rng.choices(sizes, k=rng.randint(1, 6))
+        Site(footprint, area, height, start_level, supply, rows, demands)
+        for footprint, area in footprints(side)
     ]
 
 
-def random_leak(rng, rows, demands):
-    """Returns a leak, and demand that often gives the two together a near tie with the refill."""
-    sizes = [TINY, LARGEST, rows[-1][1], rows[-1][1] / 7, min(demands)]
+def with_random_hauls(rng, site):
+    """The hauls are in no order, and from a drop to more than the tank holds."""
+    sizes = [site.capacity, site.capacity / 7, max(site.demands) / 3, TINY]
+    minutes = 60 * len(site.demands)
+    return site.with_hauls(
+        Haul(rng.randrange(0, minutes, rng.choice([1, 20, 60])), max(allowed(size), TINY))
+        for size in rng.choices(sizes, k=rng.randint(1, 6))
+    )
+
+
+def with_random_leak(rng, site):
+    """The demand is changed too, so that the two together often nearly tie with the refill."""
+    top_rate = site.rows[-1].rate
+    sizes = [TINY, LARGEST, top_rate, top_rate / 7, min(site.demands)]
     leak = max(allowed(rng.choice(sizes)), TINY)
-    return leak, [allowed(demand - rng.choice([ZERO, leak])) for demand in demands]
+    demands = [allowed(demand - rng.choice([ZERO, leak])) for demand in site.demands]
+    return replace(site, leak=leak, demands=demands)
+
+
+def with_heavy_demand(rng, site):
+    """Few extreme sites need a truck, so this gives the tank flows that drain it in a few hours."""
+    quarter = site.capacity / 4
+    rows = [Row(head, allowed(quarter * rate / site.rows[-1].rate)) for head, rate in site.rows]
+    demands = [allowed(quarter * rng.randint(0, 3)) for _ in range(8)]
+    return replace(site, rows=rows, demands=demands)
+
+
+def with_heavy_leak(rng, site):
+    """The leak takes up to a quarter of the tank in an hour."""
+    quarter = site.capacity / 4
+    return replace(site, leak=max(allowed(quarter * rng.randint(1, 4) / 4), TINY))
+
+
+def report_cases(rng, site):
+    return [Case(site), Case(with_random_hauls(rng, site))]
+
+
+def plan_case(rng, site):
+    booked = rng.choice([site, with_random_hauls(rng, site)])
+    liters = min(max(int(site.capacity / rng.choice([1, 3, 1000])), 1), 999999999)
+    first, last = rng.choice([(0, 23), (rng.randrange(8), rng.randrange(8))])
+    return Case(booked, Truck(liters, first, last))
+
+
+def leaking_cases(rng, site, plan):
+    """Returns a site's reports and a plan's case again, each with a leak."""
+    reports = report_cases(rng, with_random_leak(rng, site))
+    return reports + [Case(with_heavy_leak(rng, plan.site), plan.truck)]
+
+
+def random_cases(seed):
+    rng = random.Random(seed)
+    sites = random_sites(rng)
+    reports = [case for site in sites for case in report_cases(rng, site)]
+    chosen = rng.choice(sites)
+    heavy = with_heavy_demand(rng, chosen)
+    plan, heavy_plan = plan_case(rng, chosen), plan_case(rng, heavy)
+    leaking = leaking_cases(rng, chosen, heavy_plan) if seed % 2 == 0 else []
+    return [*reports, plan, heavy_plan, *leaking]
 
 
 def haul_time(minute):
@@ -137,16 +261,6 @@ def printed_spells(report):
         yield name, seconds_at(start), seconds_at(end), Decimal(liters)
 
 
-def footprints(side):
-    """Returns a square, an oblong and a round tank's lines, each with its liters per meter."""
-    width = max(allowed(side / 3), TINY)
-    return [
-        (f"length {side:f}\nwidth {side:f}\n", side * side * 1000),
-        (f"length {side:f}\nwidth {width:f}\n", side * width * 1000),
-        (f"diameter {side:f}\n", pi() * side * side * 250),
-    ]
-
-
 def check_spells(report, expected):
     printed = list(printed_spells(report))
     assert [spell[0] for spell in printed] == [spell[0] for spell in expected]
@@ -156,32 +270,34 @@ def check_spells(report, expected):
         assert abs(liters - true_liters) <= Decimal("0.1")
 
 
-def check_readings(report, area, levels, rates, demands):
+def check_readings(report, site, levels):
     printed = re.findall(r"^day \d+ \S+ +(\S+) +(\S+) +(\S+) +(\S+) +\|", report, re.MULTILINE)
     assert len(printed) == len(levels)
-    for row, level, rate, demand in zip(printed, levels, rates, demands + demands[-1:]):
+    for row, level, demand in zip(printed, levels, site.demands + site.demands[-1:]):
         assert abs(Decimal(row[0]) - level) <= Decimal("0.000501")
-        for shown, true in zip(row[1:], (level * area, rate, demand)):
+        for shown, true in zip(row[1:], (level * site.area, site.refill_at(level), demand)):
             assert abs(Decimal(shown) - true) <= Decimal("0.0501")
 
 
 def check_hauls(report, hauls, unloaded):
     printed = re.findall(r"^Booked +day (\d+ \S+):00 +1 +(\S+) +(\S+)$", report, re.MULTILINE)
     assert len(printed) == len(hauls)
-    for row, (minute, liters), fitted in zip(printed, sorted(hauls, key=lambda h: h[0]), unloaded):
+    in_order = sorted(hauls, key=lambda haul: haul.minute)
+    for row, (minute, liters), fitted in zip(printed, in_order, unloaded):
         assert row[0] == haul_time(minute)
         assert abs(Decimal(row[1]) - liters) <= Decimal("0.0501")
         assert abs(Decimal(row[2]) - fitted) <= Decimal("0.0501")
 
 
-def check_totals(report, spells, first_volume, last_volume, demands, unloaded, leaked):
+def check_totals(report, site, spells, levels, unloaded, leaked):
     def lost(name):
         return sum(spell[3] for spell in spells if spell[0] == name)
 
     def printed(name):
         return Decimal(re.search(rf"^{name} +<?([\d.]+)$", report, re.MULTILINE)[1])
 
-    delivered = sum(demands) - lost("Dry spell")
+    first_volume, last_volume = site.start_level * site.area, levels[-1] * site.area
+    delivered = sum(site.demands) - lost("Dry spell")
     assert abs(printed("Stored at the start") - first_volume) <= Decimal("0.0501")
     assert abs(printed("Stored at the end") - last_volume) <= Decimal("0.0501")
     assert abs(printed("Delivered") - delivered) <= Decimal("0.0501")
@@ -206,40 +322,35 @@ def check_verdict(report):
     )
 
 
-def report_for(text, *options):
+def report_for(site, *options):
+    text = site.file()
     command = [os.environ["PROGRAM"], "-", *options]
     run = subprocess.run(command, input=text, capture_output=True, text=True)
     assert run.returncode == 0, f"{options}\n{text}{run.stderr}"
     return run.stdout
 
 
-def haul_lines(hauls):
-    return "".join(f"haul {haul_time(minute)} {liters:f}\n" for minute, liters in hauls)
-
-
-def check_report(text, site, hauls):
+def check_report(site):
     """Returns how many spells were checked."""
-    area, _, level, supply, rows, leak, demands = site
-    text += haul_lines(hauls)
-    report = report_for(text)
-    spells, levels, unloaded, leaked = true_run(*site, hauls)
-    rates = [refill(rows, supply - each) for each in levels]
+    report = report_for(site)
+    spells, levels, unloaded, leaked = true_run(site)
     try:
         check_spells(report, spells)
-        check_readings(report, area, levels, rates, demands)
-        check_hauls(report, hauls, unloaded)
-        check_totals(report, spells, level * area, levels[-1] * area, demands, unloaded, leaked)
-        assert ("\nLeaked " in report) == (leak > 0)
+        check_readings(report, site, levels)
+        check_hauls(report, site.hauls, unloaded)
+        check_totals(report, site, spells, levels, unloaded, leaked)
+        assert ("\nLeaked " in report) == (site.leak > 0)
         check_verdict(report)
     except AssertionError:
-        print(f"{text}{report}")
+        print(f"{site.file()}{report}")
         raise
     return len(spells)
 
 
-def first_dry(site, hauls):
+def first_dry(site, more_hauls):
     """Returns the hours until the first dry spell, or infinity if there's none."""
-    starts = (spell[1] for spell in true_run(*site, hauls)[0] if spell[0] == "Dry spell")
+    spells = true_run(site.with_hauls(more_hauls))[0]
+    starts = (spell[1] for spell in spells if spell[0] == "Dry spell")
     return next(starts, Decimal("Infinity"))
 
 
@@ -251,36 +362,36 @@ def hours_line(hours):
     return f"The truck is taken to come only on the hour, {when}{next_day}.\n"
 
 
-def check_plan(text, site, booked, size, first, last):
+def check_plan(site, truck):
     """Holds a plan to the rule, one order at a time. Returns which kind of answer it was."""
-    area, height, *_, demands = site
-    text += haul_lines(booked)
-    report = report_for(text, "--truck", str(size), "--truck-hours", f"{first}-{last}")
-    context = f"--truck {size} --truck-hours {first}-{last}\n{text}{report}"
+    first, last = truck.first_hour, truck.last_hour
+    options = ["--truck", str(truck.liters), "--truck-hours", f"{first}-{last}"]
+    report = report_for(site, *options)
+    context = f"{' '.join(options)}\n{site.file()}{report}"
     shift = range(first, last + 1 + 24 * (last < first))
     times_of_day = [hour % 24 for hour in shift]
-    chances = [hour for hour in range(len(demands)) if hour % 24 in times_of_day]
+    chances = [hour for hour in range(len(site.demands)) if hour % 24 in times_of_day]
 
-    if first_dry(site, booked).is_infinite():
-        assert report == report_for(text), context
+    if first_dry(site, []).is_infinite():
+        assert report == report_for(site), context
         return "not needed"
 
-    topped_up = first_dry(site, booked + [(60 * hour, area * height) for hour in chances])
+    topped_up = first_dry(site, [Haul(60 * hour, site.capacity) for hour in chances])
     if topped_up.is_finite():
         plain, rest = report.split("Even topped up whenever the truck can come, it runs dry on ")
         when, last_line = rest.split("\n", 1)
-        assert plain == report_for(text), context
+        assert plain == report_for(site), context
         assert abs(seconds_at(when) - topped_up * 3600) <= Decimal("0.501"), context
         assert last_line == hours_line(shift), context
         return "hopeless"
 
-    hauls, total = list(booked), 0
+    hauls, total = [], 0
     for when, loads in re.findall(r"^Planned +(day \d+ \d+:00:00) +(\d+)", report, re.MULTILINE):
         hour, loads = seconds_at(when) // 3600, int(loads)
-        next_chance = (chances + [len(demands)])[chances.index(hour) + 1]
-        one_fewer = hauls + [(60 * hour, Decimal((loads - 1) * size))]
+        next_chance = (chances + [len(site.demands)])[chances.index(hour) + 1]
+        one_fewer = hauls + [Haul(60 * hour, Decimal((loads - 1) * truck.liters))]
         assert hour <= first_dry(site, one_fewer) < next_chance, context
-        hauls.append((60 * hour, Decimal(loads * size)))
+        hauls.append(Haul(60 * hour, Decimal(loads * truck.liters)))
         total += loads
     assert first_dry(site, hauls).is_infinite(), context
     verdict = f"lasts if you order {total} load{'s' * (total != 1)}.\n"
@@ -289,54 +400,39 @@ def check_plan(text, site, booked, size, first, last):
     return "planned"
 
 
-def site_file(footprint, site):
-    _, height, level, supply, rows, leak, demands = site
-    return (
-        f"{footprint}height {height:f}\nstart_level {level:f}\nsupply_level {supply:f}\n"
-        + f"demand {' '.join(f'{each:f}' for each in demands)}\n"
-        + "".join(f"refill {head:f} {rate:f}\n" for head, rate in rows)
-        + (f"leak {leak:f}\n" if leak else "")
-    )
+# The cases have to reach at least this many of each, or passing them would show little.
+MINIMUM_COUNTS = {
+    "spells": 300,
+    "spells with hauls": 300,
+    "spells with a leak": 150,
+    "not needed": 30,
+    "not needed with a leak": 15,
+    "planned": 30,
+    "planned with a leak": 15,
+    "hopeless": 30,
+    "hopeless with a leak": 15,
+}
 
 
-checked = checked_with_hauls = checked_with_leaks = 0
-plans, plans_with_leaks = Counter(), Counter()
-for seed in range(int(os.environ.get("SITES", 200))):
-    rng = random.Random(seed)
-    side, height, level, supply, rows, demands = random_site(rng)
-    for footprint, area in footprints(side):
-        site = area, height, level, supply, rows, ZERO, demands
-        text = site_file(footprint, site)
-        checked += check_report(text, site, [])
-        checked_with_hauls += check_report(text, site, random_hauls(rng, area * height, demands))
+def check_case(case):
+    """Returns the counts of what was checked, named as in MINIMUM_COUNTS."""
+    leak = " with a leak" if case.site.leak else ""
+    if case.truck:
+        return {check_plan(case.site, case.truck) + leak: 1}
+    hauls = " with hauls" if case.site.hauls else ""
+    return {"spells" + (leak or hauls): check_report(case.site)}
 
-    # Few of those sites need a truck, so plans also get one that drains in a few hours.
-    footprint, area = rng.choice(footprints(side))
-    quarter = area * height / 4
-    slow_rows = [(head, allowed(quarter * rate / rows[-1][1])) for head, rate in rows]
-    thirsty = [allowed(quarter * rng.randint(0, 3)) for _ in range(8)]
-    for table, wanted in (rows, demands), (slow_rows, thirsty):
-        site = area, height, level, supply, table, ZERO, wanted
-        booked = rng.choice([[], random_hauls(rng, area * height, wanted)])
-        size = min(max(int(area * height / rng.choice([1, 3, 1000])), 1), 999999999)
-        hours = rng.choice([(0, 23), (rng.randrange(8), rng.randrange(8))])
-        plans[check_plan(site_file(footprint, site), site, booked, size, *hours)] += 1
 
-    # For every other seed, the first site and the last plan again, each with a leak.
-    if seed % 2:
-        continue
-    leak, wanted = random_leak(rng, rows, demands)
-    site = area, height, level, supply, rows, leak, wanted
-    for hauls in [], random_hauls(rng, area * height, wanted):
-        checked_with_leaks += check_report(site_file(footprint, site), site, hauls)
-    leak = max(allowed(quarter * rng.randint(1, 4) / 4), TINY)
-    site = area, height, level, supply, slow_rows, leak, thirsty
-    plans_with_leaks[check_plan(site_file(footprint, site), site, booked, size, *hours)] += 1
+def main():
+    counts = Counter()
+    for seed in range(int(os.environ.get("SITES", 200))):
+        for case in random_cases(seed):
+            counts.update(check_case(case))
 
-assert checked >= 300, f"only {checked} spells were checked"
-assert checked_with_hauls >= 300, f"only {checked_with_hauls} spells were checked with hauls"
-assert checked_with_leaks >= 150, f"only {checked_with_leaks} spells were checked with leaks"
-assert len(plans) == 3 and min(plans.values()) >= 30, plans
-assert len(plans_with_leaks) == 3 and min(plans_with_leaks.values()) >= 15, plans_with_leaks
-print(f"{checked} spells match, and {checked_with_hauls} with hauls; plans: {dict(plans)}")
-print(f"with leaks, {checked_with_leaks} spells match; plans: {dict(plans_with_leaks)}")
+    for name, minimum in MINIMUM_COUNTS.items():
+        print(f"{name}: {counts[name]}")
+        assert counts[name] >= minimum, f"{name}: only {counts[name]} were checked"
+
+
+if __name__ == "__main__":
+    main()
