@@ -77,6 +77,22 @@ class Case:
     truck: "Truck | None" = None
 
 
+@dataclass
+class Spell:
+    name: str
+    start: Decimal  # Both times are in hours.
+    end: Decimal
+    liters: Decimal
+
+
+@dataclass(frozen=True)
+class Run:
+    spells: list[Spell]
+    levels: list[Decimal]  # At each hour's start, and at the run's end.
+    unloaded: list[Decimal]  # From each haul, in order of time.
+    leaked: Decimal
+
+
 def pi():
     """By the Gauss-Legendre iteration, which doubles the correct digits each time."""
     a, b, t = Decimal(1), Decimal("0.5").sqrt(), Decimal("0.25")
@@ -95,10 +111,6 @@ def refill(rows, head):
 
 
 def true_run(site):
-    """Returns the spells, each hour's level, what each haul unloads and the liters that leak.
-
-    A spell is [name, start, end, liters], in hours.
-    """
     area, height, leak = site.area, site.height, site.leak
     corners = {ZERO, height} | {site.supply_level - row.head for row in site.rows}
     level = site.start_level
@@ -121,10 +133,10 @@ def true_run(site):
                 net = min(net + leak, ZERO)
             if (level == 0 and net < 0) or (level == height and net > 0):
                 name = "Dry spell" if net < 0 else "Overflow"
-                if not spells or spells[-1][2] != now or spells[-1][0] != name:
-                    spells.append([name, now, now, ZERO])
-                spells[-1][2] = end
-                spells[-1][3] += abs(net) * (end - now)
+                if not spells or spells[-1].end != now or spells[-1].name != name:
+                    spells.append(Spell(name, now, now, ZERO))
+                spells[-1].end = end
+                spells[-1].liters += abs(net) * (end - now)
                 break
             if abs(net) < Decimal("1e-150"):
                 break
@@ -143,7 +155,7 @@ def true_run(site):
                 now, level = now + needed, corner
             else:
                 now, level = end, min(max(later, ZERO), height)
-    return spells, levels + [level], unloaded, leaked
+    return Run(spells, levels + [level], unloaded, leaked)
 
 
 def allowed(number):
@@ -263,11 +275,11 @@ def printed_spells(report):
 
 def check_spells(report, expected):
     printed = list(printed_spells(report))
-    assert [spell[0] for spell in printed] == [spell[0] for spell in expected]
-    for (_, start, end, liters), (_, true_start, true_end, true_liters) in zip(printed, expected):
-        assert abs(start - true_start * 3600) <= Decimal("0.501")
-        assert abs(end - true_end * 3600) <= Decimal("0.501")
-        assert abs(liters - true_liters) <= Decimal("0.1")
+    assert [name for name, *_ in printed] == [spell.name for spell in expected]
+    for (_, start, end, liters), spell in zip(printed, expected):
+        assert abs(start - spell.start * 3600) <= Decimal("0.501")
+        assert abs(end - spell.end * 3600) <= Decimal("0.501")
+        assert abs(liters - spell.liters) <= Decimal("0.1")
 
 
 def check_readings(report, site, levels):
@@ -289,27 +301,28 @@ def check_hauls(report, hauls, unloaded):
         assert abs(Decimal(row[2]) - fitted) <= Decimal("0.0501")
 
 
-def check_totals(report, site, spells, levels, unloaded, leaked):
+def check_totals(report, site, run):
     def lost(name):
-        return sum(spell[3] for spell in spells if spell[0] == name)
+        return sum(spell.liters for spell in run.spells if spell.name == name)
 
     def printed(name):
         return Decimal(re.search(rf"^{name} +<?([\d.]+)$", report, re.MULTILINE)[1])
 
-    first_volume, last_volume = site.start_level * site.area, levels[-1] * site.area
+    first_volume, last_volume = site.start_level * site.area, run.levels[-1] * site.area
     delivered = sum(site.demands) - lost("Dry spell")
     assert abs(printed("Stored at the start") - first_volume) <= Decimal("0.0501")
     assert abs(printed("Stored at the end") - last_volume) <= Decimal("0.0501")
     assert abs(printed("Delivered") - delivered) <= Decimal("0.0501")
     assert abs(printed("Undelivered") - lost("Dry spell")) <= Decimal("0.1")
     assert abs(printed("Spilled") - lost("Overflow")) <= Decimal("0.1")
-    if unloaded:
-        assert abs(printed("Hauled in") - sum(unloaded)) <= Decimal("0.0501")
-    if leaked:
-        assert abs(printed("Leaked") - leaked) <= Decimal("0.1")
+    if run.unloaded:
+        assert abs(printed("Hauled in") - sum(run.unloaded)) <= Decimal("0.0501")
+    if run.leaked:
+        assert abs(printed("Leaked") - run.leaked) <= Decimal("0.1")
 
     # The inflow is measured, so it has the balance's tolerance as well as its rounding.
-    inflow = last_volume - first_volume + delivered + lost("Overflow") + leaked - sum(unloaded)
+    water_out = delivered + lost("Overflow") + run.leaked
+    inflow = last_volume - first_volume + water_out - sum(run.unloaded)
     assert abs(printed("Flowed in") - inflow) <= Decimal("0.051") + (inflow + delivered) / 10**9
 
 
@@ -333,24 +346,24 @@ def report_for(site, *options):
 def check_report(site):
     """Returns how many spells were checked."""
     report = report_for(site)
-    spells, levels, unloaded, leaked = true_run(site)
+    run = true_run(site)
     try:
-        check_spells(report, spells)
-        check_readings(report, site, levels)
-        check_hauls(report, site.hauls, unloaded)
-        check_totals(report, site, spells, levels, unloaded, leaked)
+        check_spells(report, run.spells)
+        check_readings(report, site, run.levels)
+        check_hauls(report, site.hauls, run.unloaded)
+        check_totals(report, site, run)
         assert ("\nLeaked " in report) == (site.leak > 0)
         check_verdict(report)
     except AssertionError:
         print(f"{site.file()}{report}")
         raise
-    return len(spells)
+    return len(run.spells)
 
 
 def first_dry(site, more_hauls):
     """Returns the hours until the first dry spell, or infinity if there's none."""
-    spells = true_run(site.with_hauls(more_hauls))[0]
-    starts = (spell[1] for spell in spells if spell[0] == "Dry spell")
+    spells = true_run(site.with_hauls(more_hauls)).spells
+    starts = (spell.start for spell in spells if spell.name == "Dry spell")
     return next(starts, Decimal("Infinity"))
 
 
