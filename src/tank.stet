@@ -62,7 +62,7 @@ pub fn Tank.capacity(self) -> Real { @points[@points.size - 1].volume }
 
 // Returns the neighboring points that a volume lies between. On a point, it takes the pair above
 // if `is_rising`, and otherwise the pair below, so far as there is one.
-fn Tank.points_around(self, volume: Real, is_rising: Bool) -> (Point, Point) {
+fn Tank.points_around(self, volume: Real, is_rising: Bool) -> (read Point, read Point) {
   passed = @points[1..@points.size - 1].partition_point(point => {
     if is_rising { not volume.is_below(point.volume) } else { point.volume.is_below(volume) }
   })
@@ -150,38 +150,36 @@ pub fn Tank.next_leg(self, volume: Real, demand: Real, hours_left: Real) -> Leg 
   Leg { ..still, hours, end_volume, decay: course.decay }
 }
 
-// The way from a volume to the next point's, with the net flow at each. Its `decay` is a leg's.
-type Course { start: Real, target: Real, net: Real, target_net: Real, decay: Real }
+// The way from a volume to the next point. The net flow is that at the start, and the outflow is
+// the demand and the leak together.
+type Course { start: read Real, net: read Real, outflow: Real, target: read Point, decay: Real }
 
-fn Tank.course_from(self, volume: Real, net: Real, outflow: Real) -> Course {
+fn Tank.course_from(self, start: Real, net: Real, take outflow: Real) -> Course {
   is_rising = net.sign() > 0
-  (lower, upper) = @points_around(volume, is_rising)
-  target = if is_rising { upper } else { lower }
-  Course {
-    start: volume,
-    target: target.volume,
-    net,
-    target_net: target.refill.sub(outflow),
-    decay: lower.refill.sub(upper.refill).div(upper.volume.sub(lower.volume)),
-  }
+  (lower, upper) = @points_around(start, is_rising)
+  decay = lower.refill.sub(upper.refill).div(upper.volume.sub(lower.volume))
+  Course { start, net, outflow, target: if is_rising { upper } else { lower }, decay }
 }
 
 // Goes as far along the course as the time allows. Returns the hours taken and the volume reached.
 fn Tank.follow(self, course: Course, hours_left: Real) -> (Real, Real) {
-  Course { start, target, net, decay, .. } = course
-  gap = target.sub(start)
+  Course { start, net, target, decay, .. } = course
+  gap = course.gap()
   gained = gain(net, decay, hours_left)
-  if @is_tie(gained, gap) { return (hours_left, target) }
+  if @is_tie(gained, gap) { return (hours_left, target.volume) }
   if not gap.abs().is_below(gained.abs()) {
-    return (hours_left, between(start.add(gained), start, target))
+    return (hours_left, between(start.add(gained), start, target.volume))
   }
 
-  // If the net flow dies out at the target, only rounding got the volume there, in no set time.
-  if course.target_net.sign() != net.sign() { return (hours_left, target) }
-  (between(course.hours_to_target(), real.zero, hours_left), target)
+  hours = course.hours_to_target() else hours_left
+  (between(hours, real.zero, hours_left), target.volume)
 }
 
-fn Course.hours_to_target(self) -> Real {
-  if @decay.is_zero() { return @target.sub(@start).div(@net) }
-  @net.div(@target_net).ln().div(@decay)
+fn Course.gap(self) -> Real { @target.volume.sub(@start) }
+
+// If the net flow dies out at the target, only rounding can get the volume there, in no set time.
+fn Course.hours_to_target(self) -> Real? {
+  target_net = @target.refill.sub(@outflow)
+  if target_net.sign() != @net.sign() { return none }
+  if @decay.is_zero() { @gap().div(@net) } else { @net.div(target_net).ln().div(@decay) }
 }
