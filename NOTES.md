@@ -26,7 +26,8 @@
 SPEC.md and README.md give the rest.
 
 ### Spells
-- A dry spell is a time when the tank is empty and the demand is more than the refill.
+- A dry spell is a time when the tank is empty and the demand is more than the refill. A plan orders
+  no load for a tank that the leak keeps empty while the refill meets the demand.
 - A tank that only touches the floor or the rim, or sits there while the flows match, has no spell.
   So it is with a load that just fills the tank, or lasts just to the next load or change in demand,
   at whatever minute it arrives.

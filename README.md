@@ -5,12 +5,15 @@ hourly demand, with a refill that slows as the level rises. It prints the level'
 and end of each dry spell and overflow to the second, and the water that was spilled or undelivered.
 If the tank won't last, it can plan the loads to order from a water truck.
 
-    stet build                                  # writes tmp/main
-    tmp/main examples/weekend.txt
-    tmp/main examples/weekend.txt --every 15m   # readings are hourly by default
-    tmp/main examples/weekend.txt --truck 3000  # plans loads of 3000 liters
+## Running it
+Describe your tank, its supply and the demand in a text file, as examples/weekend.txt does. With the
+Stet toolchain installed, build the program in this folder, and give it the file:
 
-Part of the first report:
+    stet build
+    tmp/main examples/weekend.txt
+
+The report has a reading for each hour, then each *spell*, which is a dry spell or an overflow, then
+the totals, and last the verdict. Here is part of it:
 
     Time            Level m  Stored L  Refill L/h  Demand L/h
     day 2 17:00:00    0.532    1671.4       452.1      1200.0  |######              |
@@ -24,12 +27,17 @@ Part of the first report:
 
     The tank doesn't last: it first runs dry on day 2 18:50:20.
 
+To take a reading every 15 minutes, or to plan loads of 3000 liters, add an option:
+
+    tmp/main examples/weekend.txt --every 15m
+    tmp/main examples/weekend.txt --truck 3000
+
 A reading says `dry` or `overflowing` from the very moment that a spell starts. It doesn't at the
 moment that the spell ends, unless the run ends there too.
 
-It exits with 0 after a report, whether or not the tank lasts, 1 if the volume balance fails, 2 for
-bad input, and 3 if the report couldn't be written. An option that's given twice is bad input, even
-with the same value, so `--truck-hours` can't give two shifts.
+The program exits with 0 after a report, whether or not the tank lasts, 1 if the volume balance
+fails, 2 for bad input, and 3 if the report couldn't be written. An option that's given twice is bad
+input, even with the same value, so `--truck-hours` can't give two shifts.
 
 ## The file
 Name a file like this one, or `-` for standard input. Lengths are in meters, and levels are measured
@@ -132,103 +140,39 @@ A load at another time, such as half past, may still save the tank. Try it as a 
   Write `1600`. A number has up to 9 digits before the point and 12 after it.
 - **`hours` only counts the numbers.** It can't notice one that's lost and another that's added, or
   a file that's cut off inside its last number.
+- **A `leak` line belongs above the demand.** At the end of a file it can be cut off unnoticed, even
+  with `hours`, and the tank may then be said to last when it doesn't.
+- **The report's clock never changes for daylight saving.** After the clocks go back, a load that's
+  ordered for its printed time comes an hour late.
 
-## How it works
-Between two rows of the table and two changes in demand, the level follows an exponential curve. The
-program solves each such stretch by formula, in decimals with 100 places, so there's no time step.
-A stretch also ends at each haul. A time such as 20 past has no exact decimal in hours, so in a run
-with such a haul, a volume that comes within 1e-80 liters of the floor or the rim counts as a tie.
+## What's proved and what's only tested
+**How the level moves between the floor and the rim is only tested, and so is the promise that times
+are right to within one second.** That includes how fast a leak lowers it. The spells, the liters
+lost, the verdict and any plan all rest on that. The tests compare it with cases worked by hand, a
+model that takes one-second steps, and formulas written separately with 250 digits.
 
-A plan tries numbers of loads in the same simulator, halving the range each time. Putting each load
-off takes the fewest in all, since a fuller tank refills no faster, leaks no slower, and spills
-sooner.
+These are **proved,** of your file as it was read, for every run that finishes, and but for rounding
+that's far too small to show:
+- The tank never holds less than nothing or more than fits. Each haul is unloaded once, at its time,
+  as far as it fits.
+- Campers go short only while the tank is empty, and then they get just the refill. Only a full tank
+  spills, and it spills just what's left after the demand and the leak.
+- Every hour is simulated with its own demand, and each liter of it is delivered or undelivered.
+  Every shortfall or spill that the simulation finds is in one spell, and in the totals.
+- The verdict is "The tank lasts" just when the simulation left nothing undelivered. So a tank can
+  "last" while it stands empty.
+- A plan has only whole loads, at hours when the truck can come. The run that's reported has just
+  those loads added.
 
-For the volume balance, the inflow is measured separately, by reading the refill table at levels
-along each stretch. The balance may be off by a milliliter, plus a billionth of the water that has
-come in or been delivered. Hauled water counts as water in, and leaked water as water out.
+The volume balance is **checked on every run,** and it's proved that no report is printed unless it
+passes. Measuring the inflow for it is only tested.
 
-## What's proved, checked and tested
-What happens while the tank stays empty or full is proved, and so is adding it all up. **How the
-level moves in between is only tested, and that includes how fast a leak lowers it.** The times of
-the spells, the liters lost, the verdict and any plan all rest on that.
+These too are **only tested:**
+- A plan works once it's booked, no fewer loads would do, and none exists when the report says so.
+- Your file and options are read correctly, mistakes are pointed out, and a good file gives a report.
+- The report shows the right readings, labels, times, numbers, truck's hours and warnings.
 
-A run is worked out in *stretches* of an hour or less, each with one demand. A *spell* is a dry
-spell or an overflow.
-
-**Proved,** of the site as it was read, for every run that finishes, and but for rounding in the
-100th place:
-- **The stretches** cover the whole run with no gap or overlap, and each has its own hour's demand.
-  The first starts from `start_level`, and each other with the water that the one before it left,
-  plus whatever is unloaded at that moment.
-- **Every haul** is unloaded once, at its time. It all goes in, or else it leaves the tank just full
-  (to do that, it may give up to 1e-80 liters more than it has). None overfills the tank.
-- **The tank** never holds less than nothing or more than its capacity.
-- **The refill table** keeps the rows that it's given, adds none, and is read along straight lines.
-  A stretch that starts empty or full has the table's refill for that level.
-- **A stretch is dry** just when it starts empty with more demand than that refill. It then stays
-  empty, campers get just the refill, and the rest is undelivered. Otherwise they get all they want.
-- **A stretch overflows** just when it starts full with more refill than the demand and the leak
-  together. It then stays full and spills just what's left after both. No other stretch spills.
-- **The leak is counted** at your rate in every stretch, unless the tank starts it empty and the
-  campers leave less of the refill than that. The tank then stays empty, and just what they leave
-  is counted.
-- **No liter is counted twice** while the tank overflows, or while the demand and the leak keep it
-  empty: the liters delivered, spilled and leaked add up to just the refill.
-- **The spells** are in order, and every dry or overflowing stretch is in one. A spell is an
-  unbroken series of dry stretches, or of overflowing ones, with their times and liters. It's never
-  reported in pieces.
-- **The totals** of water hauled in, delivered, leaked, spilled and undelivered are those of the
-  run's stretches, and the spells' liters add up to the last two. The storage is that at the run's
-  start and end. Every liter of demand is either delivered or undelivered.
-- **The verdict** starts "The tank lasts" just when no stretch left water undelivered. It always
-  does if the refill of an empty tank keeps up with every hour's demand, however large the leak. So
-  a tank can "last" while it stands empty.
-- **A plan** has only whole loads of the truck's size, on hours of the run when it can come. The
-  report is of your site with nothing added but a plan's loads, so "The tank lasts if you order" is
-  said only of a run that has them and leaves nothing undelivered.
-- **A plan carries the truck's hours** that it was made for, and the report is given that plan.
-  That the report then shows those hours is only tested.
-- **The search for how many loads to bring** stops at a number whose trial lasts, where that's 0 or
-  a trial of one fewer runs dry. Otherwise it gives up. That the trials are right, and that the plan
-  uses their answers, is only tested.
-- **The report** ends with tables made from those spells and totals, and then that verdict, which
-  includes any lines about the truck.
-- **A site is accepted** only if it has some demand, starts no higher than the rim, and has a table
-  that never gives less flow for more head. At every level from the floor up to the rim or the
-  supply's surface, whichever is lower, the head is on one of its rows or between two.
-- **If `hours` was read,** the site is accepted only with that many numbers of demand, and has just
-  the numbers that were read.
-- **The hauls that were read** are accepted only if they're within the run, and the site has just
-  those.
-
-**Checked on every run:** the volume balance, after each stretch. It's proved that the report is
-printed only after that check has passed, that totals which pass are within the tolerance, and that
-the inflow in them is the sum of what was measured. The measuring itself is only tested. Every
-lookup in the refill table is checked too: a head of 0 or more that's outside the rows stops the
-program.
-
-**Only tested:**
-- **How the level moves between the floor and the rim,** and the refill there. So it isn't proved
-  that the tank empties or fills when it should, which is what makes the events right to within a
-  second, or that none is missed. How long it has water to leak rests on that too. The tests compare
-  the simulator with cases worked by hand, with Torricelli's law, with a plain model that takes
-  one-second steps, and, for extreme sites and near ties, with the same formulas written separately
-  in Python with 250 digits.
-- **That a plan works once it's booked, that no fewer loads in all would do,** and that none exists
-  when the report says so, with the time that it gives. Small plans are compared with every way to
-  book fewer loads, extreme ones are checked by the Python formulas, and a year's plan is booked
-  load by load.
-- **That a good file gives a report:** that it's accepted, and that its run ends, doesn't panic and
-  passes the balance.
-- **Reading** the file's lines and numbers, and pointing out their mistakes. Also reading the
-  options, refusing a repeated one, and that hauls at the same time keep the file's order.
-- **The history's readings, and writing the report as text:** that each spell and haul gets its
-  line, that every time is shown to the nearest second, and that the numbers are the right ones,
-  including the verdict's time and its number of loads. Also that the `Leaked` row is there just
-  when there's a leak, and that the truck's hours and the warning of no margin are there just when
-  they should be.
-- **A reading's label,** which is compared with a model that rounds nothing, for a steady refill.
-
+## Time and memory
 Time and memory grow with the run's length times the rows of the refill table. A weekend with 20,000
 rows took 2 seconds. A year took under a second with 3 rows, 6 seconds with 300, and 51 seconds and
 590 MB with 3,000. A century with 3 rows took about as much as that.
@@ -236,3 +180,37 @@ rows took 2 seconds. A year took under a second with 3 rows, 6 seconds with 300,
 A year's plan for the example's tank took under 2 seconds with `--truck 1`, even with loads needed
 every hour, and a century's took 55 seconds. A year with a haul every minute took 19 seconds and
 775 MB.
+
+## How it works
+Between two rows of the table and two changes in demand, the level follows an exponential curve. The
+program calls each such piece of the run a *leg*, and solves it by formula, in decimals with 100
+places, so there's no time step. A leg also ends at each haul. A time such as 20 past has no exact
+decimal in hours, so in a run with such a haul, a volume that comes within 1e-80 liters of the floor
+or the rim counts as a tie.
+
+A plan tries numbers of loads in the same simulator, halving the range each time. Putting each load
+off takes the fewest in all, since a fuller tank refills no faster, leaks no slower, and spills
+sooner.
+
+The volume balance is checked after each leg. Its inflow is measured separately, by reading the
+refill table at levels along the leg. The balance may be off by a milliliter, plus a billionth of
+the water that has come in or been delivered. Hauled water counts as water in, and leaked water as
+water out.
+
+## Working on the code
+NOTES.md has the rules that a change has to keep. Check one with `stet prove --thorough`, and then
+`stet test --thorough --scripts`. `stet prove --list-claims` lists all that's proved.
+
+| Job | Modules in src/ |
+|-|-|
+| The command, its options and its help | main |
+| A site, and reading it from its file | site, refill, site_file |
+| One leg, finding the next, and a whole run | leg, tank, simulation |
+| The volume balance | balance |
+| The loads to order | plan |
+| Writing the report | history, report, display |
+| Decimals with 100 places | real |
+
+A module's tests are beside it, and the sample tanks that they share are in src/samples.tests.
+src/main.tests and src/command/ test the whole command, and the scripts in test/ run the built
+program. The models in src/model.tests and test/extremes.py must share no code with the simulator.

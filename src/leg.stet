@@ -4,7 +4,7 @@ import ./real { Real }
 
 pub type State = normal | dry | overflowing
 
-// A stretch of time with one state, one demand and one formula.
+// A span of time with one state, one demand and one formula.
 pub data Leg {
   state: State,
   hours: Real,

@@ -49,7 +49,7 @@ test "the level stops at a supply that's below the rim, and never drains into it
 }
 
 test "the refill at any volume is the table's for that level" (steps: List<(u8, Bool)>, at: u8) {
-  // Some stretches of the table are flat, and the supply may be below the rim or above it.
+  // Some parts of the table are flat, and the supply may be below the rim or above it.
   var rows = "", head = 0, rate = 0
   for (step, is_flat) in steps.first_items(8) {
     head += 1 + step % 5
