@@ -17,8 +17,8 @@
    it. Demand is never padded, cut or repeated to fit.
 9. A plan works: if I book its loads as `haul` lines, the tank lasts. No fewer loads of that size,
    at times when the truck can come, would do.
-10. A report that plans loads, or says that none would do, gives just the truck's hours that it used.
-    One that plans loads ends with a warning that the plan adds no margin.
+10. A report that plans loads, or says that none would do, gives just the truck's hours that it
+    used. One that plans loads ends with a warning that the plan adds no margin.
 11. A reading has a spell's label from the very moment that the spell starts. It doesn't at the
     moment that the spell ends, unless the run ends there too.
 

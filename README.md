@@ -169,7 +169,8 @@ passes. Measuring the inflow for it is only tested.
 
 These too are **only tested:**
 - A plan works once it's booked, no fewer loads would do, and none exists when the report says so.
-- Your file and options are read correctly, mistakes are pointed out, and a good file gives a report.
+- Your file and options are read correctly, mistakes are pointed out, and a good file gives a
+  report.
 - The report shows the right readings, labels, times, numbers, truck's hours and warnings.
 
 ## Time and memory
